@@ -1,0 +1,95 @@
+// Reads the input: an optional title, the letters, and then the pairs, which count from 1.
+//
+//     > A hairpin
+//     GGGAAACCC   # The letters may take several lines.
+//     1 9
+//     2-8, (3, 7)
+import scan
+import ./strand { AlreadyPaired, Pair, Strand }
+
+pub data Input { title: Text?, strand: Strand }
+
+pub data InvalidInput { line: Int, message: Text }
+
+const letter_set = ascii_set_where(byte => byte.is_letter())
+const digit_set = ascii_set("0123456789")
+
+pub fn parse(text: Str) -> Input {
+  var title: Text? = none, letters = "", pair_lines = List<(Int, Str)>()
+  for index, whole_line in text.trim_prefix("\u{feff}").lines() {
+    line = index + 1
+    if whole_line.trim().strip_prefix(">") is some(name) {
+      if title is not none or not letters.is_empty() {
+        fail InvalidInput { line, message: "there can be one title, before the letters" }
+      }
+
+      title = name.trim()
+      continue
+    }
+
+    content = whole_line.cut('#').0.trim()
+    if content.is_empty() { continue }
+    if pair_lines.is_empty() and letter_set.has(content[0]) {
+      letters.add(parse_letters(content, line))
+    } else if letters.is_empty() {
+      fail InvalidInput { line, message: "expected the strand's letters" }
+    } else {
+      pair_lines.push((line, content))
+    }
+  }
+
+  if letters.is_empty() {
+    fail InvalidInput { line: 1, message: "expected the strand's letters" }
+  }
+
+  var strand = Strand.new(letters)
+  for (line, content) in pair_lines { add_pairs(edit strand, content, line) }
+  Input { title, strand }
+}
+
+fn parse_letters(content: Str, line: Int) -> Text {
+  letters = content.words().list().join("")
+  if not letters.bytes.all(byte => letter_set.has(byte)) {
+    fail InvalidInput { line, message: "expected only letters. Pairs go on lines of their own" }
+  }
+
+  letters
+}
+
+fn add_pairs(edit strand: Strand, content: Str, line: Int) {
+  var scanner = scan.new(content)
+  while scanner.skip_to_token() is not none {
+    (first, second) = scan_pair(edit scanner)
+      else fail InvalidInput { line, message: "expected pairs of positions, such as 1 9 or 1-9" }
+    one = parse_position(first, strand.size(), line)
+    other = parse_position(second, strand.size(), line)
+    if one == other {
+      fail InvalidInput { line, message: "position {one + 1} can't pair with itself" }
+    }
+
+    strand.add(Pair { left: min(one, other), right: max(one, other) }) catch AlreadyPaired(e) {
+      message = "position {e.position + 1} is already paired with {e.partner + 1}"
+      fail InvalidInput { line, message }
+    }
+  }
+}
+
+// Reads `1 9`, `1-9` or `1,9`, which may be in parentheses and have a comma after it.
+fn scan_pair(edit scanner: scan.Scanner) -> (Text, Text)? {
+  is_in_parentheses = scanner.eat_token("(")
+  first: Text = scanner.eat_word(digit_set)
+  _ = scanner.eat("-") or scanner.eat_token(",")
+  second: Text = scanner.eat_word(digit_set)
+  if first.is_empty() or second.is_empty() { return none }
+  if is_in_parentheses and not scanner.eat_token(")") { return none }
+
+  _ = scanner.eat_token(",")
+  (first, second)
+}
+
+fn parse_position(digits: Str, strand_size: Size, line: Int) -> Size {
+  claim if succeeds { result < strand_size }
+
+  if digits.to_int() is some(number) and 1 <= number <= strand_size { return number - 1 }
+  fail InvalidInput { line, message: "position {digits} isn't between 1 and {strand_size}" }
+}

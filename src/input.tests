@@ -1,0 +1,47 @@
+fn pairs_in(text: Str) -> List<(Int, Int)> {
+  parse(text).strand.pairs().map(pair => (pair.left + 1, pair.right + 1))
+}
+
+fn refusal_of(text: Str) -> Text {
+  _ = parse(text) catch e { return "{e.line}: {e.message}" }
+  "accepted"
+}
+
+test "a title, comments, and letters on several lines" {
+  parsed = parse("\u{feff}# first\r\n> Hairpin #1 \r\nGGG aaa # loop\r\n\r\nCCN\r\n1 9\r\n")
+  expect parsed.title == "Hairpin #1"
+  expect parsed.strand.letters == "GGGaaaCCN"
+  expect parsed.strand.pairs() == [Pair { left: 0, right: 8 }]
+}
+
+test "each way to write pairs" {
+  pairs = each("1 9\n2 8", "1-9 2-8", "1,9, 2,8", "(1, 9), (2, 8)", "8\t2\n9 1\n1 9")
+  expect pairs_in("GGGAAACCC\n{pairs}") == [(1, 9), (2, 8)]
+}
+
+expect pairs_in("A") == []
+
+test "a mistake is reported with its line" {
+  expect refusal_of(each("", "# nothing", "1 2")) == "1: expected the strand's letters"
+  expect refusal_of("GC\n> late") == "2: there can be one title, before the letters"
+  expect refusal_of("> a\n> b\nGC") == "2: there can be one title, before the letters"
+  expect refusal_of(each("GC 1 2", "GÇ"))
+    == "1: expected only letters. Pairs go on lines of their own"
+  expect refusal_of("GAC\n0 2") == "2: position 0 isn't between 1 and 3"
+  expect refusal_of("GAC\n1 4") == "2: position 4 isn't between 1 and 3"
+  expect refusal_of("GAC\n1 99999999999999999999")
+    == "2: position 99999999999999999999 isn't between 1 and 3"
+  expect refusal_of("GAC\n2 2") == "2: position 2 can't pair with itself"
+  expect refusal_of("GAC\n1 3\n\n3 2") == "4: position 3 is already paired with 1"
+}
+
+test "a line that isn't whole pairs is refused" {
+  line = each("1", "1 2 3", "-1 2", "1 -2", "(1 2", "1.5 2", "((.))", "ACGU")
+  expect refusal_of("GGAACC\n5 6\n{line}") == "3: expected pairs of positions, such as 1 9 or 1-9"
+}
+
+test "damaged input is read or refused" (position: u8, replacement: Char) {
+  valid = "> t\nGGGAAACCC # c\n1 9\n2-8, (3, 7)\n"
+  at = Int(position) % valid.size
+  _ = refusal_of("{valid[..at]}{replacement}{valid[at + 1..]}")
+}
