@@ -1,0 +1,34 @@
+// Strands for the other modules' tests.
+import random
+import ./strand { Pair, Strand }
+
+// Matching brackets of any one kind pair up, so "([)]" has two pairs that cross.
+pub fn from_brackets(brackets: Str) -> Strand {
+  var strand = Strand.new(letters(brackets.size))
+  for (open, close) in [('(', ')'), ('[', ']')] {
+    var waiting = List<Size>()
+    for at, mark in brackets.bytes {
+      if Char(mark) == open { waiting.push(at) }
+      if Char(mark) == close {
+        strand.add(Pair { left: waiting.pop() else panic("unbalanced brackets"), right: at })
+      }
+    }
+  }
+
+  strand
+}
+
+// Pairs letters at random, so that many pairs cross.
+pub fn scrambled(size: Size, pair_count: Size, seed: u64) -> Strand {
+  var strand = Strand.new(letters(size)), rng = random.new(seed)
+  var positions = List<Size>.filled_by(size, at => at)
+  rng.shuffle(edit positions)
+  for index in 0..min(pair_count, size / 2) {
+    (one, other) = (positions[2 * index], positions[2 * index + 1])
+    strand.add(Pair { left: min(one, other), right: max(one, other) })
+  }
+
+  strand
+}
+
+fn letters(size: Size) -> Text { "GCAUUGA".repeat(size).first_bytes(size) }
