@@ -1,28 +1,73 @@
 // Chooses a largest set of pairs that nest without crossing.
 import ./strand { Pair, Strand }
 
-// Each list is in the order in which its pairs open.
-pub data Split { nested: List<Pair>, interlocked: List<Pair> }
+part proofs/nesting
+
+pub data Split {
+  nested: List<Pair>,       // Outer pairs come before inner ones.
+  interlocked: List<Pair>,  // These are in the order in which they open.
+}
+
+spec fn encloses(outer: Pair, inner: Pair) -> Bool {
+  outer.left < inner.left and inner.right < outer.right
+}
+
+// Of any two pairs, one comes before the other or encloses it. So none is listed twice.
+pub spec fn nests(pairs: [Pair]) -> Bool {
+  every i, a in pairs {
+    every j, b in pairs {
+      i == j or a.right < b.left or b.right < a.left or encloses(a, b) or encloses(b, a)
+    }
+  }
+}
 
 // Where several sets are as large, this prefers the pairs that open first.
 pub fn split(strand: Strand) -> Split {
-  var is_nested = List.filled(strand.size(), false)
-  for pair in largest_nested(strand) { is_nested[pair.left] = true }
-
-  pairs = strand.pairs()
-  Split {
-    nested: pairs.filter(pair => is_nested[pair.left]),
-    interlocked: pairs.filter(pair => not is_nested[pair.left]),
+  // Each of the strand's pairs is in just one of the lists, and they have no other pairs.
+  claim every pair: Pair {
+    strand.has(pair) == (result.nested.has(pair) or result.interlocked.has(pair))
   }
+
+  claim every pair in result.interlocked { not result.nested.has(pair) }
+
+  // The nested pairs don't cross, and no larger set of the strand's pairs nests.
+  claim nests(result.nested)
+  claim every rival: [Pair] {
+    if nests(rival) and (every pair in rival { strand.has(pair) }) {
+      rival.size <= result.nested.size
+    }
+  }
+
+  nested = largest_nested(strand)
+  proof none_beats_most(strand)
+
+  chosen = Set.of(nested)
+  Split { nested, interlocked: strand.pairs().filter(pair => not chosen.has(pair)) }
 }
 
 // Takes time in proportion to the pairs' total span, and memory in proportion to the strand.
 fn largest_nested(strand: Strand) -> List<Pair> {
+  claim every pair in result { strand.has(pair) }
+  claim nests(result)
+  claim result.size == most(strand, 0, strand.size())
+
   inside = count_inside_pairs(strand)
   var nested = outermost(strand, inside, 0, strand.size()), opened = 0
   while opened < nested.size {
+    invariant 0 <= opened <= nested.size
+    invariant every pair in nested { strand.has(pair) }
+    invariant nests(nested)
+    invariant every i in opened..nested.size {
+      every b in nested { not encloses(nested[i], b) }
+    }
+
+    invariant opened + worth(strand, nested[opened..]) == most(strand, 0, strand.size())
+
     pair = nested[opened]
-    nested.append(outermost(strand, inside, pair.left + 1, pair.right))
+    inner = outermost(strand, inside, pair.left + 1, pair.right)
+    proof opening_keeps_worth(strand, nested, opened, inner)
+    proof opening_keeps_nesting(nested, opened, inner)
+    nested.append(inner)
     opened += 1
   }
 
@@ -31,8 +76,12 @@ fn largest_nested(strand: Strand) -> List<Pair> {
 
 // For each position that opens a pair, returns the most pairs that can nest inside that pair.
 fn count_inside_pairs(strand: Strand) -> List<Int> {
+  claim is_counted_from(strand, result, 0)
+
   var inside = List.filled(strand.size(), 0)
   for left in reverse 0..strand.size() {
+    invariant is_counted_from(strand, inside, left)
+
     if strand.partners[left] is some(right) and left < right {
       inside[left] = count_suffixes(strand, inside, left + 1, right)[0]
     }
@@ -43,14 +92,22 @@ fn count_inside_pairs(strand: Strand) -> List<Int> {
 
 // Item i of the result is the most pairs that can nest in `from + i..to`.
 fn count_suffixes(strand: Strand, inside: [Int], from: Size, to: Size) -> List<Int> {
+  proved require from <= to <= strand.size(), is_counted_from(strand, inside, from)
+  claim result.size == to - from + 1
+  claim every i, count in result { count == most(strand, from + i, to) }
+
   var counts = List.filled(to - from + 1, 0)
   for at in reverse from..to {
-    var most = counts[at + 1 - from]
+    invariant counts.size == to - from + 1
+    invariant every i in at - from..counts.size { counts[i] == most(strand, from + i, to) }
+
+    var count = counts[at + 1 - from]
     if strand.partners[at] is some(right) and at < right < to {
-      most = max(most, 1 + inside[at] + counts[right + 1 - from])
+      count = max(count, 1 + inside[at] + counts[right + 1 - from])
     }
 
-    counts[at - from] = most
+    prove count == most(strand, at, to)
+    counts[at - from] = count
   }
 
   counts
@@ -58,9 +115,19 @@ fn count_suffixes(strand: Strand, inside: [Int], from: Size, to: Size) -> List<I
 
 // Returns the pairs that no other pair encloses, in a largest nested set within `from..to`.
 fn outermost(strand: Strand, inside: [Int], from: Size, to: Size) -> List<Pair> {
+  proved require from <= to <= strand.size(), is_counted_from(strand, inside, 0)
+  claim every pair in result { strand.has(pair) and from <= pair.left and pair.right < to }
+  claim is_side_by_side(result)
+  claim worth(strand, result) == most(strand, from, to)
+
   counts = count_suffixes(strand, inside, from, to)
   var pairs = List<Pair>(), at = from
   while at < to {
+    invariant from <= at <= to
+    invariant every pair in pairs { strand.has(pair) and from <= pair.left and pair.right < at }
+    invariant is_side_by_side(pairs)
+    invariant worth(strand, pairs) + most(strand, at, to) == most(strand, from, to)
+
     if strand.partners[at] is some(right)
         and at < right < to
         and counts[at - from] == 1 + inside[at] + counts[right + 1 - from] {
