@@ -1,0 +1,140 @@
+// Turns the loops' shapes into points on a plane, where y runs downward.
+import math { tau }
+import vectors { Vec2, vec2 }
+import ./shape { Shape, chord_angle, rung_distance, rung_length }
+import ./structure { Loop }
+
+pub type Vec = Vec2<F64>
+
+// Where the backbone is stretched, it gets bends at most this far apart, so that it stays round.
+const max_link = 1.1
+
+// A point on the backbone. It's the letter itself, or a bend on the way from it to the next one.
+pub data Point { at: Vec, letter: Size, is_letter: Bool }
+
+// The middle of the place where a stem leaves a loop, and the unit vector along that stem.
+pub data Frame { origin: Vec, axis: Vec }
+
+pub data Circle { center: Vec, radius: F64 }
+
+pub data Layout {
+  backbone: List<Point>,  // These run from the 5' end to the 3' end.
+  letters: List<Vec>,
+  frames: List<Frame>,  // These have an item for each loop.
+  circles: List<Circle>,
+}
+
+// A loop that's being traced, and the next of its gaps.
+data Visit { index: Size, frame: Frame, gap: Size = 0 }
+
+// The strand's ends are at the bottom, and it runs clockwise.
+pub fn place(loops: [Loop], shapes: [Shape]) -> Layout {
+  upright = Frame { origin: Vec2.zero(), axis: vec2(0.0, -1.0) }
+  var frames = List.filled(loops.size, upright), circles = List<Circle>()
+  for index, ring in loops {
+    circle = circle_of(ring, shapes[index], frames[index])
+    circles.push(circle)
+    for at, branch in ring.branches {
+      frames[branch] = branch_frame(circle, frames[index], shapes[index].headings[at])
+    }
+  }
+
+  var backbone = trace(loops, shapes, 0, upright)
+  if backbone.last() is some(last) and not last.is_letter { _ = backbone.pop() }  // A neck's stub.
+  letters = backbone.filter(point => point.is_letter).map(point => point.at)
+  Layout { backbone, letters, frames, circles }
+}
+
+// Returns the backbone of a loop's stem and all that it leads to, in strand order.
+pub fn trace(loops: [Loop], shapes: [Shape], root: Size, root_frame: Frame) -> List<Point> {
+  var points = List<Point>(), path: List<Visit> = [Visit { index: root, frame: root_frame }]
+  while path.pop() is some(visit) {
+    Visit { index, frame, gap } = visit
+    ring = loops[index]
+    circle = circle_of(ring, shapes[index], frame)
+    headings = shapes[index].headings
+    if gap == 0 { add_rail(edit points, ring, frame, :outward) }
+
+    after = if gap == 0 { ring.from } else { loops[ring.branches[gap - 1]].end() }
+    add_gap(edit points, ring, gap, after, headings, circle, frame)
+    if ring.branches.get(gap) is some(branch) {
+      path.push(Visit { ..visit, gap: gap + 1 })
+      path.push(Visit { index: branch, frame: branch_frame(circle, frame, headings[gap]) })
+    } else {
+      add_rail(edit points, ring, frame, :back)
+    }
+  }
+
+  points
+}
+
+// A lone pair gets a neck, or the letters of two large loops would collide beside it.
+pub fn stem_length(ring: Loop) -> F64 { F64(max(ring.rungs - 1, 1)) }
+
+pub fn direction(angle: F64) -> Vec { vec2(angle.cos(), angle.sin()) }
+
+fn circle_of(ring: Loop, form: Shape, frame: Frame) -> Circle {
+  distance = stem_length(ring) + rung_distance(form.radius)
+  Circle { center: frame.origin + frame.axis * distance, radius: form.radius }
+}
+
+fn branch_frame(circle: Circle, frame: Frame, heading: F64) -> Frame {
+  axis = -frame.axis.rotate(direction(heading))
+  Frame { origin: circle.center + axis * rung_distance(circle.radius), axis }
+}
+
+type Rail = outward | back
+
+// Adds one side of the loop's stem.
+fn add_rail(edit points: List<Point>, ring: Loop, frame: Frame, rail: Rail) {
+  across = frame.axis.perpendicular() * (rung_length / 2.0)
+  (first, start, along) = match rail {
+    :outward => (ring.start(), frame.origin - across, frame.axis)
+    :back => (ring.to, frame.origin + frame.axis * stem_length(ring) + across, -frame.axis)
+  }
+
+  if ring.rungs == 1 {
+    if first > 0 {
+      points.push(Point { at: start, letter: first - 1, is_letter: false })
+    }
+
+    points.push(Point { at: start + along * 0.5, letter: first, is_letter: true })
+    points.push(Point { at: start + along, letter: first, is_letter: false })
+    return
+  }
+
+  for rung in 0..ring.rungs {
+    points.push(Point { at: start + along * F64(rung), letter: first + rung, is_letter: true })
+  }
+}
+
+// Adds the part of a loop's circle that lies between two stems. Its letters begin at `first`.
+fn add_gap(
+  edit points: List<Point>,
+  ring: Loop,
+  gap: Size,
+  first: Size,
+  headings: [F64],
+  circle: Circle,
+  frame: Frame,
+) {
+  half_rung = chord_angle(rung_length, circle.radius) / 2.0
+  var start = half_rung + if gap == 0 { 0.0 } else { headings[gap - 1] }
+  end = (headings.get(gap) else tau) - half_rung
+  count = ring.gaps[gap]
+  var spacing = (end - start) / F64(count + 1)
+
+  // The strand's loose ends aren't stretched. They stay beside the nearest stem.
+  is_head = ring.rungs == 0 and gap == 0
+  is_tail = ring.rungs == 0 and gap == headings.size
+  if is_head or is_tail { spacing = min(spacing, chord_angle(1.0, circle.radius)) }
+  if is_head { start = end - spacing * F64(count + 1) }
+
+  pieces = (spacing / chord_angle(max_link, circle.radius)).ceil().to_int()
+    else panic("a loop's radius is finite")
+  for piece in 1..(count + 1) * pieces {
+    outward = -frame.axis.rotate(direction(start + spacing * F64(piece) / F64(pieces)))
+    at = circle.center + outward * circle.radius
+    points.push(Point { at, letter: first + piece / pieces - 1, is_letter: piece % pieces == 0 })
+  }
+}
