@@ -1,10 +1,12 @@
 // Turns the loops' shapes into points on a plane, where y runs downward.
-import math { tau }
+import math { pi, tau }
 import vectors { Vec2, vec2 }
 import ./shape { Shape, chord_angle, rung_distance, rung_length }
 import ./structure { Loop }
 
 pub type Vec = Vec2<F64>
+
+pub const letter_radius = 0.4
 
 // Where the backbone is stretched, it gets bends at most this far apart, so that it stays round.
 const max_link = 1.1
@@ -27,9 +29,11 @@ pub data Layout {
 // A loop that's being traced, and the next of its gaps.
 data Visit { index: Size, frame: Frame, gap: Size = 0 }
 
-// The strand's ends are at the bottom, and it runs clockwise.
+// The strand runs clockwise from its ends, which are at the bottom.
 pub fn place(loops: [Loop], shapes: [Shape]) -> Layout {
-  upright = Frame { origin: Vec2.zero(), axis: vec2(0.0, -1.0) }
+  // If the exterior loop has just one stem, that stands upright.
+  tilt = if shapes[0].headings is [only] { pi - only } else { 0.0 }
+  upright = Frame { origin: Vec2.zero(), axis: vec2(0.0, -1.0).rotate(direction(tilt)) }
   var frames = List.filled(loops.size, upright), circles = List<Circle>()
   for index, ring in loops {
     circle = circle_of(ring, shapes[index], frames[index])

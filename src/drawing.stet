@@ -1,0 +1,15 @@
+// Decides everything that the picture shows, and where.
+import ./layout { Layout }
+import ./nesting { Split }
+import ./shape
+import ./strand { Strand }
+import ./structure { Loop }
+
+pub data Drawing { strand: Strand, split: Split, loops: List<Loop>, layout: Layout }
+
+pub fn draw(strand: Strand) -> Drawing {
+  split = nesting.split(strand)
+  loops = structure.find_loops(strand.size(), split.nested)
+  placed = layout.place(loops, loops.map(ring => shape.natural(ring)))
+  Drawing { strand, split, loops, layout: placed }
+}

@@ -1,0 +1,38 @@
+// These tests run the real main on a simulated machine.
+import server/scenarios { CommandResult, check_all_or_nothing, read_file, run_command }
+
+const hairpin = "GGGAAACCC\n1 9\n2 8\n3 7\n"
+
+fn with_tool(scene: fn()) {
+  scenarios.run(main, autostart: false, files: [("in", hairpin), ("old.svg", "old")], scene)
+}
+
+test "a file or standard input is drawn, and the picture is printed or saved" with scenarios {
+  with_tool(() => {
+    printed = run_command("in")
+    expect printed.stdout.starts_with("<svg ") and printed.stdout.ends_with("</svg>\n")
+    expect run_command("", input: hairpin) == CommandResult { stdout: printed.stdout }
+    expect run_command("in -o new.svg") == CommandResult {}
+    expect read_file("new.svg") == printed.stdout
+  })
+}
+
+test "each failure has its exit code, and leaves the files alone" with scenarios {
+  with_tool(() => {
+    expect run_command("-o old.svg", input: "GAC\n1 4") == CommandResult {
+      exit_code: 1,
+      stderr: "rnadraw: line 2: position 4 isn't between 1 and 3\n",
+    }
+
+    expect run_command("x -o old.svg")
+      == CommandResult { exit_code: 2, stderr: "rnadraw: \"x\": no such file or folder\n" }
+    expect run_command("in -o in")
+      == CommandResult { exit_code: 2, stderr: "rnadraw: the picture would replace the input\n" }
+    expect run_command("in -o missing/new.svg").exit_code == 3
+    expect read_file("old.svg") == "old" and read_file("in") == hairpin
+  })
+}
+
+test "whatever fails, the saved picture is the old one or the new one" with scenarios {
+  with_tool(() => check_all_or_nothing("in -o old.svg"))
+}

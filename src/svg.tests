@@ -1,0 +1,52 @@
+// These tests read the finished SVG, and compare it with the strand.
+import ./nesting
+import ./samples
+import ./strand { Pair }
+
+fn between(text: Str, before: Str, after: Str) -> Text {
+  (text.cut_text(before).1 else panic("no {before} in {text}")).cut_text(after).0
+}
+
+fn elements(text: Str, class: Str) -> List<Str> {
+  text.lines().filter(element => element.contains(" class=\"{class}"))
+}
+
+fn attribute(element: Str, name: Str) -> Text { between(element, " {name}=\"", "\"") }
+
+fn letter_places(text: Str) -> List<Text> {
+  elements(text, "letter ").map(element => between(element, "translate(", ")"))
+}
+
+fn pair_at(places: [Text], from: Str, to: Str) -> Pair {
+  Pair {
+    left: places.find(from) else panic("no letter is at {from}"),
+    right: places.find(to) else panic("no letter is at {to}"),
+  }
+}
+
+test "each letter is written once, in order, on the backbone" (seed: u64, last: u8, pairs: u8) {
+  sample = samples.scrambled(Int(last) + 1, pairs, seed)
+  text = render(drawing.draw(sample))
+  names = elements(text, "letter ").map(element => between(element, "4.6\">", "<"))
+  expect names.join("") == sample.letters
+
+  var passed = 0
+  places = letter_places(text)
+  for point in attribute(elements(text, "backbone")[0], "points").words() {
+    if places.get(passed) == point { passed += 1 }
+  }
+
+  expect passed == sample.size()
+}
+
+test "the rungs join just the nested pairs" (seed: u64, last: u8, pairs: u8) {
+  sample = samples.scrambled(Int(last) + 1, pairs, seed)
+  text = render(drawing.draw(sample))
+  places = letter_places(text)
+  drawn = elements(text, "rung").map(rung => {
+    from = "{attribute(rung, "x1")},{attribute(rung, "y1")}"
+    pair_at(places, from, "{attribute(rung, "x2")},{attribute(rung, "y2")}")
+  })
+
+  expect drawn == nesting.split(sample).nested
+}
