@@ -31,4 +31,24 @@ pub fn scrambled(size: Size, pair_count: Size, seed: u64) -> Strand {
   strand
 }
 
+// Returns a strand of roughly this size that folds like a real one, with stems and small loops.
+pub fn branched(size: Int, seed: u64) -> Strand {
+  var rng = random.new(seed)
+  from_brackets(loop_brackets(size, edit rng))
+}
+
+fn loop_brackets(size: Int, edit rng: random.Rng) -> Text {
+  if size < 10 { return ".".repeat(3 + rng.below(5)) }
+
+  branches = 1 + rng.below(3)
+  var text = ".".repeat(rng.below(5))
+  for _ in 0..branches {
+    rungs = 1 + rng.below(6)
+    inside = loop_brackets(size / branches - 2 * rungs - 2, edit rng)
+    text += "(".repeat(rungs) + inside + ")".repeat(rungs) + ".".repeat(rng.below(3))
+  }
+
+  text
+}
+
 fn letters(size: Size) -> Text { "GCAUUGA".repeat(size).first_bytes(size) }

@@ -1,0 +1,127 @@
+// Finds where letters, the backbone and rungs run into each other.
+import graph { UnionFind }
+import ./grid { Grid }
+import ./layout { Layout, Vec, letter_radius }
+import ./strand { Pair }
+
+// The letters from `first` to `last`, inclusive.
+pub data Run { first: Size, last: Size }
+
+// Stretches of the strand that run into each other, in strand order.
+pub data Overlap { runs: List<Run> }
+
+// Half the width of the thickest line.
+const line_radius = 0.0625
+
+// Some ink: all that's within `radius` of a segment. It belongs to one letter, or joins two.
+data Mark { from: Vec, to: Vec, radius: F64, one: Size, other: Size }
+
+pub fn find(placed: Layout, nested: [Pair]) -> List<Overlap> {
+  marks = marks_of(placed, nested)
+  widest = marks.map(mark => (mark.to - mark.from).length() + 2.0 * mark.radius).max()
+  var nearby = Grid.new(widest else return [])
+  for index, mark in marks { nearby.add(mark.middle(), index) }
+
+  // One collision is enough to report a mark, which keeps a dense tangle from taking quadratic
+  // time.
+  var is_hit = List.filled(placed.letters.size, false), groups = UnionFind.new()
+  for mark in marks {
+    hit = nearby.find_near(mark.middle(), index => mark.collides(marks[index])) else continue
+    is_hit[mark.one] = true
+    is_hit[mark.other] = true
+    _ = groups.union(mark.one, mark.other)
+    _ = groups.union(mark.one, marks[hit].one)
+  }
+
+  runs = runs_of(is_hit)
+  for run in runs {
+    for letter in run.first..run.last { _ = groups.union(letter, run.last) }
+  }
+
+  var overlaps = Map<Size, Overlap>()
+  for run in runs {
+    overlaps.get_or_insert(groups.find(run.first), Overlap { runs: [] }).runs.push(run)
+  }
+
+  overlaps.values()
+}
+
+// Counts the letters that take part.
+pub fn Overlap.size(self) -> Int { @runs.sum(run => run.last - run.first + 1) }
+
+// Lists the positions as a reader counts them, as in "12-18, 40".
+pub fn Overlap.positions(self) -> Text {
+  @runs
+    .map(run => if run.first == run.last {
+      "{run.first + 1}"
+    } else {
+      "{run.first + 1}-{run.last + 1}"
+    })
+    .join(", ")
+}
+
+fn runs_of(is_hit: [Bool]) -> List<Run> {
+  var runs = List<Run>()
+  for letter, hit in is_hit {
+    if not hit { continue }
+    if letter > 0 and is_hit[letter - 1] {
+      runs[runs.size - 1].last = letter
+    } else {
+      runs.push(Run { first: letter, last: letter })
+    }
+  }
+
+  runs
+}
+
+fn marks_of(placed: Layout, nested: [Pair]) -> List<Mark> {
+  var marks = List<Mark>()
+  for letter, at in placed.letters {
+    marks.push(Mark { from: at, to: at, radius: letter_radius, one: letter, other: letter })
+  }
+
+  for next in 1..placed.backbone.size {
+    point = placed.backbone[next - 1]
+    marks.push(line(point.at, placed.backbone[next].at, point.letter, point.letter + 1))
+  }
+
+  for pair in nested {
+    marks.push(line(placed.letters[pair.left], placed.letters[pair.right], pair.left, pair.right))
+  }
+
+  marks
+}
+
+fn line(from: Vec, to: Vec, one: Size, other: Size) -> Mark {
+  Mark { from, to, radius: line_radius, one, other }
+}
+
+fn Mark.middle(self) -> Vec { @from.mix(@to, 0.5) }
+
+// Marks that share a letter are meant to touch.
+fn Mark.collides(self, mark: Mark) -> Bool {
+  if @one == mark.one or @one == mark.other or @other == mark.one or @other == mark.other {
+    return false
+  }
+
+  limit = @radius + mark.radius
+  (@separates(mark) and mark.separates(self))
+    or @distance_to(mark.from) < limit
+    or @distance_to(mark.to) < limit
+    or mark.distance_to(@from) < limit
+    or mark.distance_to(@to) < limit
+}
+
+// Whether the other mark's ends are on opposite sides of this one's line.
+fn Mark.separates(self, mark: Mark) -> Bool {
+  along = @to - @from
+  along.cross(mark.from - @from) * along.cross(mark.to - @from) < -1e-12
+}
+
+fn Mark.distance_to(self, at: Vec) -> F64 {
+  along = @to - @from
+  if along.length_squared() == 0.0 { return (at - @from).length() }
+
+  fraction = ((at - @from).dot(along) / along.length_squared()).clamp(0.0, 1.0)
+  (at - @from.mix(@to, fraction)).length()
+}

@@ -1,0 +1,57 @@
+import vectors { vec2 }
+import ./layout { Point }
+import ./nesting
+import ./samples
+import ./shape
+import ./structure
+
+fn overlaps_along(places: [(F64, F64)], nested: [Pair] = []) -> List<Text> {
+  letters = places.map(((x, y)) => vec2(x, y))
+  backbone =
+    List.filled_by(letters.size, letter => Point { at: letters[letter], letter, is_letter: true })
+  find(Layout { backbone, letters, frames: [], circles: [] }, nested).map(o => o.positions())
+}
+
+test "a strand that only comes close has no overlap" {
+  expect overlaps_along([(0.0, 0.0), (1.0, 0.0), (1.0, 0.81), (0.0, 0.81)]) == []
+}
+
+test "letters that touch" {
+  expect overlaps_along([(0.0, 0.0), (2.0, -2.0), (4.0, 0.0), (2.0, 2.0), (0.0, 0.79)]) == ["1, 5"]
+}
+
+test "a backbone that crosses itself far from any letter" {
+  expect overlaps_along([(0.0, 0.0), (4.0, 0.0), (6.0, 3.0), (2.0, 3.0), (2.0, -3.0)])
+    == ["1-2, 4-5"]
+}
+
+test "a letter that lies on a rung" {
+  places = [(0.0, 0.0), (0.0, 3.0), (4.0, 3.0), (4.0, 0.0), (4.0, -3.0), (2.0, -0.45)]
+  expect overlaps_along(places) == []
+  expect overlaps_along(places, [Pair { left: 0, right: 3 }]) == ["1, 4, 6"]
+}
+
+test "overlaps in different places are reported apart" {
+  var places: List<(F64, F64)> = [(0.0, 0.0), (0.7, 0.0), (3.0, 0.0), (6.0, 0.0), (6.7, 0.0)]
+  expect overlaps_along(places) == ["1-2", "4-5"]
+}
+
+test "the grid finds all that comparing every two marks does" (seed: u64, size: u8) {
+  sample = samples.branched(size, seed)
+  nested = nesting.split(sample).nested
+  loops = structure.find_loops(sample.size(), nested)
+  placed = layout.place(loops, loops.map(ring => shape.natural(ring)))
+  marks = marks_of(placed, nested)
+  var expected = Set<Size>(), found = Set<Size>()
+  for mark in marks {
+    if marks.any(other => mark.collides(other)) { expected.extend([mark.one, mark.other]) }
+  }
+
+  for overlap in find(placed, nested) {
+    for run in overlap.runs {
+      for letter in run.first..=run.last { _ = found.add(letter) }
+    }
+  }
+
+  expect found == expected
+}
