@@ -1,6 +1,7 @@
 import cli
 import io
 import system
+import ./caption
 import ./drawing
 import ./input
 import ./svg
@@ -34,10 +35,12 @@ fn run(options: Options) {
   if would_replace_input(options) { fail Failure.same_file }
 
   picture = drawing.draw(parsed.strand)
-  text = svg.render(picture)
+  text = svg.render(picture, parsed.title)
   io.save_or_print(options.out?.path(), add => add(text)) catch e {
     fail Failure.write_failed("{e}")
   }
+
+  if caption.warning(picture) is some(warning) { io.print_error("rnadraw: {warning}") }
 }
 
 fn report(exit_code: u8, message: Str) -> u8 {

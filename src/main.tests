@@ -1,5 +1,6 @@
 // These tests run the real main on a simulated machine.
 import server/scenarios { CommandResult, check_all_or_nothing, read_file, run_command }
+import ./samples
 
 const hairpin = "GGGAAACCC\n1 9\n2 8\n3 7\n"
 
@@ -35,4 +36,15 @@ test "each failure has its exit code, and leaves the files alone" with scenarios
 
 test "whatever fails, the saved picture is the old one or the new one" with scenarios {
   with_tool(() => check_all_or_nothing("in -o old.svg"))
+}
+
+test "an overlap is reported on standard error, and the picture is still made" with scenarios {
+  with_tool(() => {
+    expect run_command("-o new.svg", input: samples.to_input(samples.from_brackets(samples.curl)))
+      == CommandResult {
+        stderr: "rnadraw: overlap remains in 1 place, marked in red: 1-4, 7-11, 36, 41-54, 67-72\n",
+      }
+
+    expect (read_file("new.svg") else "").contains("Overlap remains at")
+  })
 }

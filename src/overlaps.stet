@@ -46,9 +46,6 @@ pub fn find(placed: Layout, nested: [Pair]) -> List<Overlap> {
   overlaps.values()
 }
 
-// Counts the letters that take part.
-pub fn Overlap.size(self) -> Int { @runs.sum(run => run.last - run.first + 1) }
-
 // Lists the positions as a reader counts them, as in "12-18, 40".
 pub fn Overlap.positions(self) -> Text {
   @runs

@@ -2,6 +2,9 @@
 import random
 import ./strand { Pair, Strand }
 
+// Each bulge bends the stem the same way, until it runs into itself.
+pub const curl: Text = "((((....".repeat(6) + "))))".repeat(6)
+
 // Matching brackets of any one kind pair up, so "([)]" has two pairs that cross.
 pub fn from_brackets(brackets: Str) -> Strand {
   var strand = Strand.new(letters(brackets.size))
@@ -52,3 +55,8 @@ fn loop_brackets(size: Int, edit rng: random.Rng) -> Text {
 }
 
 fn letters(size: Size) -> Text { "GCAUUGA".repeat(size).first_bytes(size) }
+
+// Writes a strand as the program's input.
+pub fn to_input(sample: Strand) -> Text {
+  "{sample.letters}\n" + sample.pairs().map(pair => "{pair.left + 1} {pair.right + 1}\n").join("")
+}

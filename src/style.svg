@@ -12,6 +12,8 @@
   .bulge { fill: #fbdfec; }
   .interior { fill: #dff3e4; }
   .branching { fill: #e2ecfa; }
+  .overlap { fill: #ff7468; }
+  .key { stroke: #55636f; stroke-width: 1; }
   .title { font-size: 20px; font-weight: bold; }
   .caption { font-size: 13px; }
 </style>

@@ -50,3 +50,33 @@ test "the rungs join just the nested pairs" (seed: u64, last: u8, pairs: u8) {
 
   expect drawn == nesting.split(sample).nested
 }
+
+fn caption_of(text: Str) -> List<Text> {
+  elements(text, "caption").map(element => between(element, "\">", "<"))
+}
+
+test "the caption counts the stems and each kind of loop" {
+  text = render(drawing.draw(samples.from_brackets("((.((.((....))..((....)).))))")))
+  expect caption_of(text)
+    == ["29 letters, with 8 nested pairs in 4 stems", "2 hairpins", "1 bulge", "1 branching loop"]
+  expect elements(text, "hairpin").size == 2 and elements(text, "overlap").is_empty()
+}
+
+test "a title can't add markup" {
+  text = render(drawing.draw(samples.from_brackets(".")), "<script>&\u{1}")
+  expect between(elements(text, "title")[0], "\">", "</text>") == "&lt;script&gt;&amp;\u{fffd}"
+}
+
+test "every overlap is listed, and its letters are marked" {
+  picture = drawing.draw(samples.from_brackets(samples.curl))
+  text = render(picture)
+  places = letter_places(text)
+  marked = elements(text, "overlap").map(halo => "{attribute(halo, "cx")},{attribute(halo, "cy")}")
+  expect not picture.overlaps.is_empty()
+  for overlap in picture.overlaps {
+    expect caption_of(text).join(" ").contains("Overlap remains at {overlap.positions()}")
+    for run in overlap.runs {
+      expect marked.has(places[run.first]) and marked.has(places[run.last])
+    }
+  }
+}

@@ -1,0 +1,62 @@
+// The words under the picture, which are also its key.
+import unicode
+import unicode/wrapping
+import ./drawing { Drawing }
+import ./structure { Kind }
+
+// What a row is about, which decides how it looks.
+pub type Topic = title | plain | loops(Kind) | overlap
+
+pub data Row { topic: Topic, text: Text }
+
+// A long overlap is cut short on standard error, since the caption has all of it.
+const max_warning_bytes = 100
+
+pub fn rows(picture: Drawing, title: Str?) -> List<Row> {
+  var all = List<Row>()
+  if title is some(name) { all.append(wrap(:title, name, 40)) }
+  all.push(Row { topic: :plain, text: summary(picture) })
+
+  for kind in Kind.all {
+    count = picture.loops.count(ring => ring.kind() == kind)
+    if count > 0 and kind is not :exterior {
+      all.push(Row { topic: :loops(kind), text: count.with_noun(kind.title) })
+    }
+  }
+
+  for overlap in picture.overlaps {
+    all.append(wrap(:overlap, "Overlap remains at {overlap.positions()}", 64))
+  }
+
+  all
+}
+
+// Returns a line for standard error, if anything overlaps.
+pub fn warning(picture: Drawing) -> Text? {
+  if picture.overlaps.is_empty() { return none }
+
+  places = picture.overlaps.map(overlap => overlap.positions()).join("; ")
+  shown = if places.size <= max_warning_bytes {
+    places
+  } else {
+    "{places.first_bytes(max_warning_bytes).cut_last(' ').0} and more"
+  }
+
+  "overlap remains in {picture.overlaps.size.with_noun("place")}, marked in red: {shown}"
+}
+
+fn summary(picture: Drawing) -> Text {
+  letters = picture.strand.size().with_noun("letter")
+  pairs = picture.split.nested.size.with_noun("nested pair")
+  stems = picture.loops.count(ring => ring.rungs > 0).with_noun("stem")
+  "{letters}, with {pairs} in {stems}"
+}
+
+// An overlap's key goes on just its first row.
+fn wrap(topic: Topic, text: Str, columns: Int) -> List<Row> {
+  lines = wrapping.at_spaces(text, F64(columns), word => F64(unicode.display_width(word)))
+  List.filled_by(lines.size, index => Row {
+    topic: if index == 0 or topic is :title { topic } else { :plain },
+    text: lines[index],
+  })
+}
