@@ -5,15 +5,20 @@ import ./caption
 import ./drawing
 import ./input
 import ./svg
+import ./untangle
 
 // Draws an RNA strand as an SVG picture. FILE, or standard input, has the strand's letters, and
 // then lines of positions that pair up, such as "1 72".
 data Options {
   file: cli.File?,
-  out: cli.File?,  // save the picture here, and don't print it
+  out: cli.File?,                    // save the picture here, and don't print it
+  max_growth: untangle.Growth = 12,  // enlarge a loop to at most N times its natural size
+  no_untangle: Bool,                 // leave every loop as it is, even if branches collide
 }
 
-Options is cli.Cli { file as "FILE", out as "-o --out SVG" }
+Options is cli.Cli {
+  file as "FILE", out as "-o --out SVG", max_growth as "--max-growth N"
+}
 
 type Failure = invalid(input.InvalidInput) | read_failed(Text) | write_failed(Text) | same_file
 
@@ -34,7 +39,7 @@ fn run(options: Options) {
 
   if would_replace_input(options) { fail Failure.same_file }
 
-  picture = drawing.draw(parsed.strand)
+  picture = drawing.draw(parsed.strand, if options.no_untangle { none } else { options.max_growth })
   text = svg.render(picture, parsed.title)
   io.save_or_print(options.out?.path(), add => add(text)) catch e {
     fail Failure.write_failed("{e}")

@@ -40,11 +40,22 @@ test "whatever fails, the saved picture is the old one or the new one" with scen
 
 test "an overlap is reported on standard error, and the picture is still made" with scenarios {
   with_tool(() => {
-    expect run_command("-o new.svg", input: samples.to_input(samples.from_brackets(samples.curl)))
+    expect run_command(
+      "-o new.svg --no-untangle",
+      input: samples.to_input(samples.from_brackets(samples.curl)),
+    )
       == CommandResult {
         stderr: "rnadraw: overlap remains in 1 place, marked in red: 1-4, 7-11, 36, 41-54, 67-72\n",
       }
 
     expect (read_file("new.svg") else "").contains("Overlap remains at")
+  })
+}
+
+test "a drawing is untangled unless that's turned off" with scenarios {
+  with_tool(() => {
+    curl = samples.to_input(samples.from_brackets(samples.curl))
+    expect run_command("-o new.svg", input: curl) == CommandResult {}
+    expect run_command("in --max-growth 0").exit_code == 2
   })
 }
