@@ -11,9 +11,9 @@ import ./untangle
 // then lines of positions that pair up, such as "1 72".
 data Options {
   file: cli.File?,
-  out: cli.File?,                    // save the picture here, and don't print it
-  max_growth: untangle.Growth = 12,  // enlarge a loop to at most N times its natural size
-  no_untangle: Bool,                 // leave every loop as it is, even if branches collide
+  out: cli.File?,                     // save the picture here, and don't print it
+  max_growth: untangle.Growth = 100,  // enlarge a loop to at most N times its natural size
+  no_untangle: Bool,                  // leave every loop as it is, even if branches collide
 }
 
 Options is cli.Cli {

@@ -22,6 +22,12 @@ fn is_clockwise(headings: [F64]) -> Bool {
   true
 }
 
+// Whether two shapes of one loop differ by too little to see.
+pub fn Shape.is_near(self, other: Shape) -> Bool {
+  @radius.is_near(other.radius, 0.001)
+    and every at, heading in @headings { heading.is_near(other.headings[at], 0.001) }
+}
+
 // Returns the angle that a chord takes up, as seen from the circle's center.
 pub fn chord_angle(length: F64, radius: F64) -> F64 { 2.0 * (length / (2.0 * radius)).asin() }
 

@@ -1,7 +1,7 @@
 // Enlarges loops and turns their branches, so that the parts of a drawing keep clear of each other.
 import math { pi }
 import vectors { Vec2, vec2 }
-import ./layout { Frame }
+import ./layout { Frame, Layout }
 import ./packing { Limb, Limbs, Packing, pack }
 import ./shape { Shape, least_angles, rung_length }
 import ./structure { Loop }
@@ -12,8 +12,13 @@ pub type Growth = Int where it >= 1
 // A search for a radius stops when it's within this ratio of the smallest that works.
 const precision = 1.04
 
+// A loop that settles can make room for another, but later rounds gain little.
+const settling_rounds = 3
+
 pub fn untangle(loops: [Loop], natural: [Shape], max_growth: Growth) -> List<Shape> {
-  spread(loops, natural, max_growth)
+  var shapes = spread(loops, natural, max_growth)
+  for _ in 0..settling_rounds { settle(loops, natural, edit shapes) }
+  shapes
 }
 
 // Works from the hairpins toward the exterior loop. Each loop keeps its branches apart, and ahead
@@ -59,6 +64,49 @@ fn straightened(ring: Loop, natural: Shape, largest: F64) -> Shape {
   }
 
   Shape { radius, headings: [pi] }
+}
+
+// Spreading is cautious, since it can't see what's behind a loop. Now that everything has a place,
+// each loop moves back toward its natural shape, as far as it can without causing a collision.
+fn settle(loops: [Loop], natural: [Shape], edit shapes: List<Shape>) {
+  var placed = layout.place(loops, shapes)
+  most_enlarged_first = List<Size>
+    .filled_by(loops.size, index => index)
+    .sorted_by(index => natural[index].radius - shapes[index].radius)
+  for index in most_enlarged_first {
+    (ring, aim) = (loops[index], natural[index])
+    if shapes[index].is_near(aim) { continue }
+
+    behind = limb_behind(ring, placed, placed.frames[index])
+    limbs = Limbs { behind, branches: branch_limbs(loops, shapes, ring) }
+    form = relaxed(ring, limbs, shapes[index].radius, aim) else continue
+    if form.is_near(shapes[index]) { continue }
+
+    shapes[index] = form
+    placed = layout.place(loops, shapes)
+  }
+}
+
+// Returns the clear shape that's nearest to `aim`, and no larger than `radius`.
+fn relaxed(ring: Loop, limbs: Limbs, radius: F64, aim: Shape) -> Shape? {
+  smallest = pack(ring, limbs, aim.radius, aim.headings)
+  if smallest.is_clear { return smallest.form }
+
+  largest = pack(ring, limbs, radius, aim.headings)
+  if largest.is_clear { shrink(ring, limbs, largest.form, aim) } else { none }
+}
+
+// All of the strand that isn't on the loop or its branches, from the loop's stem around to its
+// stem.
+fn limb_behind(ring: Loop, placed: Layout, frame: Frame) -> Limb {
+  if ring.kind() is :exterior { return [] }
+
+  before = placed.backbone.partition_point(point => point.letter < ring.from - 1)
+  after = placed.backbone.partition_point(point => point.letter < ring.to)
+  origin = frame.origin + frame.axis * layout.stem_length(ring)
+  turn_back = vec2(-frame.axis.x, frame.axis.y)
+  points = placed.backbone[after..] + placed.backbone[..before + 1]
+  points.map(point => (point.at - origin).rotate(turn_back))
 }
 
 // Returns the clear shape that's nearest to `aim`, given one that's clear and at least as large.

@@ -79,3 +79,20 @@ test "the check of order notices two branches that have changed places" {
   picture.layout.letters.swap(9, 17)
   expect not keeps_order(picture)
 }
+
+test "settling never enlarges a loop, and shrinks the one that holds two crowded halves" {
+  loops = drawing.draw(samples.from_brackets(forks(5))).loops
+  natural = loops.map(ring => shape.natural(ring))
+  spread_out = spread(loops, natural, 20)
+  settled = untangle(loops, natural, 20)
+  for index, form in settled { expect form.radius <= spread_out[index].radius }
+  expect spread_out[1].radius > 4.0 * natural[1].radius
+  expect settled[1].radius < 1.25 * natural[1].radius
+}
+
+test "a bulge that was straightened bends again if it has room" {
+  loops = drawing.draw(samples.from_brackets("(((....(((....))))))")).loops
+  natural = loops.map(ring => shape.natural(ring))
+  expect spread(loops, natural, 20)[1].headings[0].is_near(pi, 1e-6)
+  expect untangle(loops, natural, 20)[1].is_near(natural[1])
+}
