@@ -1,20 +1,27 @@
 // The words under the picture, which are also its key.
 import unicode
 import unicode/wrapping
+import ./arcs { Arc }
 import ./drawing { Drawing }
 import ./structure { Kind }
 
 // What a row is about, which decides how it looks.
-pub type Topic = title | plain | loops(Kind) | overlap
+pub type Topic = title | plain | loops(Kind) | arcs | overlap
 
 pub data Row { topic: Topic, text: Text }
+
+const columns = 64
+const title_columns = 40
+
+// Past this, the caption stops naming interlocked pairs. They're all still drawn.
+const max_named_pairs = 40
 
 // A long overlap is cut short on standard error, since the caption has all of it.
 const max_warning_bytes = 100
 
 pub fn rows(picture: Drawing, title: Str?) -> List<Row> {
   var all = List<Row>()
-  if title is some(name) { all.append(wrap(:title, name, 40)) }
+  if title is some(name) { all.append(wrap(:title, name, title_columns)) }
   all.push(Row { topic: :plain, text: summary(picture) })
 
   for kind in Kind.all {
@@ -24,8 +31,12 @@ pub fn rows(picture: Drawing, title: Str?) -> List<Row> {
     }
   }
 
+  if not picture.arcs.is_empty() {
+    all.append(wrap(:arcs, interlocked_pairs(picture.arcs), columns))
+  }
+
   for overlap in picture.overlaps {
-    all.append(wrap(:overlap, "Overlap remains at {overlap.positions()}", 64))
+    all.append(wrap(:overlap, "Overlap remains at {overlap.positions()}", columns))
   }
 
   all
@@ -47,14 +58,26 @@ pub fn warning(picture: Drawing) -> Text? {
 
 fn summary(picture: Drawing) -> Text {
   letters = picture.strand.size().with_noun("letter")
-  pairs = picture.split.nested.size.with_noun("nested pair")
+  pairs = picture.rungs.size.with_noun("nested pair")
   stems = picture.loops.count(ring => ring.rungs > 0).with_noun("stem")
   "{letters}, with {pairs} in {stems}"
 }
 
-// An overlap's key goes on just its first row.
-fn wrap(topic: Topic, text: Str, columns: Int) -> List<Row> {
-  lines = wrapping.at_spaces(text, F64(columns), word => F64(unicode.display_width(word)))
+fn interlocked_pairs(all: [Arc]) -> Text {
+  names =
+    all.first_items(max_named_pairs).map(arc => "{arc.pair.left + 1}\u{2013}{arc.pair.right + 1}")
+  rest = if names.size < all.size {
+    " and {(all.size - names.size).with_commas()} more"
+  } else {
+    ""
+  }
+
+  "{all.size.with_noun("interlocked pair")}: {names.join(", ")}{rest}"
+}
+
+// Only the first row gets a key.
+fn wrap(topic: Topic, text: Str, width: Int) -> List<Row> {
+  lines = wrapping.at_spaces(text, F64(width), word => F64(unicode.display_width(word)))
   List.filled_by(lines.size, index => Row {
     topic: if index == 0 or topic is :title { topic } else { :plain },
     text: lines[index],

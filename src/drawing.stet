@@ -1,38 +1,72 @@
 // Decides everything that the picture shows, and where.
+import ./arcs { Arc }
 import ./layout { Layout }
-import ./nesting { Split }
+import ./nesting
 import ./overlaps { Overlap }
 import ./shape { Shape }
-import ./strand { Strand }
+import ./strand { Pair, Strand }
 import ./structure { Loop }
 import ./untangle { Growth }
 
 pub data Drawing {
   strand: Strand,
-  split: Split,
+  rungs: List<Pair>,
+  arcs: List<Arc>,
   loops: List<Loop>,
   layout: Layout,
   overlaps: List<Overlap>,
 }
 
+data Attempt { layout: Layout, overlaps: List<Overlap> }
+
 // Untangles the drawing if it needs that, unless `max_growth` is none.
 pub fn draw(strand: Strand, max_growth: Growth? = none) -> Drawing {
+  claim result.strand == strand
+
+  // Each of the strand's pairs is a rung or an arc, and nothing else is.
+  claim every pair: Pair {
+    strand.has(pair) == (result.rungs.has(pair) or result.arcs.map(arc => arc.pair).has(pair))
+  }
+
+  claim every arc in result.arcs { not result.rungs.has(arc.pair) }
+
+  // The rungs don't cross, and no larger set of the strand's pairs could be rungs.
+  claim nesting.nests(result.rungs)
+  claim every rival: [Pair] {
+    if nesting.nests(rival) and every pair in rival { strand.has(pair) } {
+      rival.size <= result.rungs.size
+    }
+  }
+
   split = nesting.split(strand)
   loops = structure.find_loops(strand.size(), split.nested)
+  best = arrange(loops, split.nested, max_growth)
+  Drawing {
+    strand,
+    rungs: split.nested,
+    arcs: arcs.route(best.layout, split.interlocked),
+    loops,
+    layout: best.layout,
+    overlaps: best.overlaps,
+  }
+}
+
+// Keeps the natural shapes unless untangling leaves fewer letters in overlaps.
+fn arrange(loops: [Loop], rungs: [Pair], max_growth: Growth?) -> Attempt {
   natural = loops.map(ring => shape.natural(ring))
-  plain = draw_shapes(strand, split, loops, natural)
+  plain = attempt(loops, natural, rungs)
   growth = max_growth else return plain
   if plain.overlaps.is_empty() { return plain }
 
-  untangled = draw_shapes(strand, split, loops, untangle.untangle(loops, natural, growth))
+  untangled = attempt(loops, untangle.untangle(loops, natural, growth), rungs)
   if untangled.overlapping_letters() < plain.overlapping_letters() { untangled } else { plain }
 }
 
-fn draw_shapes(strand: Strand, split: Split, loops: [Loop], shapes: [Shape]) -> Drawing {
+fn attempt(loops: [Loop], shapes: [Shape], rungs: [Pair]) -> Attempt {
   placed = layout.place(loops, shapes)
-  Drawing { strand, split, loops, layout: placed, overlaps: overlaps.find(placed, split.nested) }
+  Attempt { layout: placed, overlaps: overlaps.find(placed, rungs) }
 }
 
-fn Drawing.overlapping_letters(self) -> Int {
+fn Attempt.overlapping_letters(self) -> Int {
   @overlaps.sum(overlap => overlap.runs.sum(run => run.last - run.first + 1))
 }

@@ -14,6 +14,7 @@
   .branching { fill: #e2ecfa; }
   .overlap { fill: #ff7468; }
   .key { stroke: #55636f; stroke-width: 1; }
+  .arc { fill: none; stroke: #8e2fc4; stroke-width: 1.2; }
   .title { font-size: 20px; font-weight: bold; }
   .caption { font-size: 13px; }
 </style>

@@ -2,6 +2,7 @@
 import markup
 import unicode
 import vectors { vec2 }
+import ./arcs { Arc }
 import ./caption { Row, Topic }
 import ./drawing { Drawing }
 import ./layout { Vec, letter_radius }
@@ -26,8 +27,12 @@ pub fn render(picture: Drawing, title: Str? = none) -> Text {
   width = max(high.x - low.x, words.size.x * zoom).ceil()
   height = (high.y - low.y + words.size.y * zoom).ceil()
   left = ((low.x + high.x - width) / 2.0).floor()
-  layers =
-    loop_discs(picture) + halos(picture) + [backbone(picture)] + rungs(picture) + letters(picture)
+  layers = loop_discs(picture)
+    + halos(picture)
+    + [backbone(picture)]
+    + rungs(picture)
+    + picture.arcs.map(arc => arc_path(arc))
+    + letters(picture)
   document: Html = """
     <svg xmlns="http://www.w3.org/2000/svg" width="{width}" height="{height}" viewBox="{left} {low.y} {width} {height}">
     {style}<rect x="{left}" y="{low.y}" width="{width}" height="{height}" fill="white"/>
@@ -41,9 +46,13 @@ pub fn render(picture: Drawing, title: Str? = none) -> Text {
 
 fn pixels(steps: F64) -> F64 { (steps * pixels_per_step).round_to(1) + 0.0 }  // Adding 0 mends -0.
 
+fn coordinates(at: Vec) -> Text { "{pixels(at.x)},{pixels(at.y)}" }
+
 fn bounds_of(picture: Drawing) -> Bounds {
-  var low = picture.layout.letters[0], high = low
-  for point in picture.layout.backbone { (low, high) = (low.min(point.at), high.max(point.at)) }
+  places =
+    picture.layout.backbone.map(point => point.at) + picture.arcs.flat_map(arc => arc.samples())
+  var low = places[0], high = low
+  for at in places { (low, high) = (low.min(at), high.max(at)) }
 
   border = vec2(margin, margin)
   Bounds {
@@ -64,21 +73,20 @@ fn lay_out_caption(rows: [Row]) -> Caption {
 
     y += row_height
     width = max(width, column_width * F64(unicode.display_width(row.text)))
-    if key_class(row.topic) is some(key) {
-      elements.push("<circle class=\"key {key}\" cx=\"{margin}\" cy=\"{y - 4.5}\" r=\"7\"/>\n")
-    }
-
+    elements.push(key(row.topic, y - 4.5))
     elements.push("<text class=\"{class}\" x=\"{margin + 14.0}\" y=\"{y}\">{row.text}</text>\n")
   }
 
   Caption { elements, size: vec2(width + 2.0 * margin, y + margin) }
 }
 
-fn key_class(topic: Topic) -> Str? {
+// Returns the sample that goes before a row of the caption.
+fn key(topic: Topic, y: F64) -> Html {
   match topic {
-    :title | :plain => none
-    :loops(kind) => kind.name
-    :overlap => "overlap"
+    :title | :plain => ""
+    :loops(kind) => "<circle class=\"key {kind.name}\" cx=\"{margin}\" cy=\"{y}\" r=\"7\"/>"
+    :overlap => "<circle class=\"key overlap\" cx=\"{margin}\" cy=\"{y}\" r=\"7\"/>"
+    :arcs => "<path class=\"key arc\" d=\"M {margin - 8.0},{y + 4.0} q 8,-14 16,0\"/>"
   }
 }
 
@@ -114,13 +122,13 @@ fn loop_discs(picture: Drawing) -> List<Html> {
 }
 
 fn backbone(picture: Drawing) -> Html {
-  points = picture.layout.backbone.map(point => "{pixels(point.at.x)},{pixels(point.at.y)}")
+  points = picture.layout.backbone.map(point => coordinates(point.at))
   "<polyline class=\"backbone\" points=\"{points.join(" ")}\"/>\n"
 }
 
 fn rungs(picture: Drawing) -> List<Html> {
   places = picture.layout.letters
-  picture.split.nested.map(pair => line("rung", places[pair.left], places[pair.right]))
+  picture.rungs.map(pair => line("rung", places[pair.left], places[pair.right]))
 }
 
 fn line(class: Str, from: Vec, to: Vec) -> Html {
@@ -130,12 +138,19 @@ fn line(class: Str, from: Vec, to: Vec) -> Html {
     """
 }
 
+fn arc_path(arc: Arc) -> Html {
+  """
+    <path class="arc" d="M {coordinates(arc.from)} Q {coordinates(arc.control)} {coordinates(arc.to)}"/>
+
+    """
+}
+
 fn letters(picture: Drawing) -> List<Html> {
   var marks = List<Html>()
   for position, at in picture.layout.letters {
     name = picture.strand.letters[position..position + 1]
     marks.push("""
-      <g class="letter {name.upper_ascii()}" transform="translate({pixels(at.x)},{pixels(at.y)})"><title>{name}{position + 1}</title><circle r="{pixels(letter_radius)}"/><text y="4.6">{name}</text></g>
+      <g class="letter {name.upper_ascii()}" transform="translate({coordinates(at)})"><title>{name}{position + 1}</title><circle r="{pixels(letter_radius)}"/><text y="4.6">{name}</text></g>
 
       """)
   }

@@ -39,7 +39,7 @@ test "each letter is written once, in order, on the backbone" (seed: u64, last: 
   expect passed == sample.size()
 }
 
-test "the rungs join just the nested pairs" (seed: u64, last: u8, pairs: u8) {
+test "the nested pairs are rungs, and all the others are arcs" (seed: u64, last: u8, pairs: u8) {
   sample = samples.scrambled(Int(last) + 1, pairs, seed)
   text = render(drawing.draw(sample))
   places = letter_places(text)
@@ -48,7 +48,14 @@ test "the rungs join just the nested pairs" (seed: u64, last: u8, pairs: u8) {
     pair_at(places, from, "{attribute(rung, "x2")},{attribute(rung, "y2")}")
   })
 
+  bowed = elements(text, "arc").map(path => {
+    curve = attribute(path, "d")
+    ["M", from, "Q", _, to] = curve.words().list() else panic("{curve} isn't one curve")
+    pair_at(places, from, to)
+  })
+
   expect drawn == nesting.split(sample).nested
+  expect (drawn + bowed).sorted_by(pair => pair.left) == sample.pairs()
 }
 
 fn caption_of(text: Str) -> List<Text> {
@@ -79,4 +86,14 @@ test "every overlap is listed, and its letters are marked" {
       expect marked.has(places[run.first]) and marked.has(places[run.last])
     }
   }
+}
+
+test "the caption names the interlocked pairs" {
+  text = render(drawing.draw(samples.from_brackets("(((.[[.))).]]")))
+  expect caption_of(text).has("2 interlocked pairs: 5–13, 6–12")
+
+  many = "(".repeat(43) + "[".repeat(42) + ")".repeat(43) + "]".repeat(42)
+  long_text = render(drawing.draw(samples.from_brackets(many)))
+  expect caption_of(long_text).join(" ").ends_with("83–131 and 2 more")
+  expect elements(long_text, "arc").size == 42
 }

@@ -10,7 +10,7 @@ fn keeps_order(picture: Drawing) -> Bool {
     if ring.rungs > 0 { rim.push(ring.from - 1) }
     while at < ring.to {
       rim.push(at)
-      is_stem = picture.split.nested.any(pair => pair.left == at)
+      is_stem = picture.rungs.any(pair => pair.left == at)
       at = if is_stem { picture.strand.partners[at] else panic("it's paired") } else { at + 1 }
     }
 
