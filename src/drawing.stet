@@ -1,5 +1,6 @@
 // Decides everything that the picture shows, and where.
 import ./arcs { Arc }
+import ./labels { Label }
 import ./layout { Layout }
 import ./nesting
 import ./overlaps { Overlap }
@@ -15,6 +16,7 @@ pub data Drawing {
   loops: List<Loop>,
   layout: Layout,
   overlaps: List<Overlap>,
+  labels: List<Label>,
 }
 
 data Attempt { layout: Layout, overlaps: List<Overlap> }
@@ -48,6 +50,7 @@ pub fn draw(strand: Strand, max_growth: Growth? = none) -> Drawing {
     loops,
     layout: best.layout,
     overlaps: best.overlaps,
+    labels: labels.place(best.layout, split.nested),
   }
 }
 

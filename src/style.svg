@@ -15,6 +15,8 @@
   .overlap { fill: #ff7468; }
   .key { stroke: #55636f; stroke-width: 1; }
   .arc { fill: none; stroke: #8e2fc4; stroke-width: 1.2; }
+  .tick { stroke: #55636f; stroke-width: 1; }
+  .number { font-size: 11px; text-anchor: middle; }
   .title { font-size: 20px; font-weight: bold; }
   .caption { font-size: 13px; }
 </style>

@@ -5,6 +5,7 @@ import vectors { vec2 }
 import ./arcs { Arc }
 import ./caption { Row, Topic }
 import ./drawing { Drawing }
+import ./labels { Label }
 import ./layout { Vec, letter_radius }
 
 const style: Html = embed "style.svg"
@@ -33,6 +34,7 @@ pub fn render(picture: Drawing, title: Str? = none) -> Text {
     + rungs(picture)
     + picture.arcs.map(arc => arc_path(arc))
     + letters(picture)
+    + picture.labels.flat_map(label => label_marks(label))
   document: Html = """
     <svg xmlns="http://www.w3.org/2000/svg" width="{width}" height="{height}" viewBox="{left} {low.y} {width} {height}">
     {style}<rect x="{left}" y="{low.y}" width="{width}" height="{height}" fill="white"/>
@@ -49,8 +51,12 @@ fn pixels(steps: F64) -> F64 { (steps * pixels_per_step).round_to(1) + 0.0 }  //
 fn coordinates(at: Vec) -> Text { "{pixels(at.x)},{pixels(at.y)}" }
 
 fn bounds_of(picture: Drawing) -> Bounds {
-  places =
-    picture.layout.backbone.map(point => point.at) + picture.arcs.flat_map(arc => arc.samples())
+  places = picture.layout.backbone.map(point => point.at)
+    + picture.arcs.flat_map(arc => arc.samples())
+    + picture.labels.flat_map(label => [
+      label.center - label.half_size,
+      label.center + label.half_size,
+    ])
   var low = places[0], high = low
   for at in places { (low, high) = (low.min(at), high.max(at)) }
 
@@ -143,6 +149,14 @@ fn arc_path(arc: Arc) -> Html {
     <path class="arc" d="M {coordinates(arc.from)} Q {coordinates(arc.control)} {coordinates(arc.to)}"/>
 
     """
+}
+
+fn label_marks(label: Label) -> List<Html> {
+  text: Html = """
+    <text class="number" x="{pixels(label.center.x)}" y="{pixels(label.center.y)}" dy="4">{label.text}</text>
+
+    """
+  [line("tick", label.tick.0, label.tick.1), text]
 }
 
 fn letters(picture: Drawing) -> List<Html> {

@@ -17,11 +17,8 @@ fn letter_places(text: Str) -> List<Text> {
   elements(text, "letter ").map(element => between(element, "translate(", ")"))
 }
 
-fn pair_at(places: [Text], from: Str, to: Str) -> Pair {
-  Pair {
-    left: places.find(from) else panic("no letter is at {from}"),
-    right: places.find(to) else panic("no letter is at {to}"),
-  }
+fn ends_of(places: [Text], pairs: [Pair]) -> List<Text> {
+  pairs.map(pair => "{places[pair.left]} {places[pair.right]}")
 }
 
 test "each letter is written once, in order, on the backbone" (seed: u64, last: u8, pairs: u8) {
@@ -45,17 +42,17 @@ test "the nested pairs are rungs, and all the others are arcs" (seed: u64, last:
   places = letter_places(text)
   drawn = elements(text, "rung").map(rung => {
     from = "{attribute(rung, "x1")},{attribute(rung, "y1")}"
-    pair_at(places, from, "{attribute(rung, "x2")},{attribute(rung, "y2")}")
+    "{from} {attribute(rung, "x2")},{attribute(rung, "y2")}"
   })
 
   bowed = elements(text, "arc").map(path => {
     curve = attribute(path, "d")
     ["M", from, "Q", _, to] = curve.words().list() else panic("{curve} isn't one curve")
-    pair_at(places, from, to)
+    "{from} {to}"
   })
 
-  expect drawn == nesting.split(sample).nested
-  expect (drawn + bowed).sorted_by(pair => pair.left) == sample.pairs()
+  expect drawn == ends_of(places, nesting.split(sample).nested)
+  expect (drawn + bowed).sorted() == ends_of(places, sample.pairs()).sorted()
 }
 
 fn caption_of(text: Str) -> List<Text> {
@@ -96,4 +93,22 @@ test "the caption names the interlocked pairs" {
   long_text = render(drawing.draw(samples.from_brackets(many)))
   expect caption_of(long_text).join(" ").ends_with("83–131 and 2 more")
   expect elements(long_text, "arc").size == 42
+}
+
+test "the strand is numbered" {
+  text = render(drawing.draw(samples.from_brackets("((((....))))")))
+  expect elements(text, "number").map(label => between(label, "\">", "<"))
+    == ["5′", "3′", "1", "10", "12"]
+}
+
+test "two letters in just the same place are reported, and untangling parts them" {
+  sample = samples.scrambled(181, 87, 10462242091173172573)
+  plain = drawing.draw(sample)
+  places = letter_places(render(plain))
+  expect places[6] == places[9]
+  for letter in [6, 9] {
+    expect plain.overlaps.any(overlap => overlap.runs.any(run => run.first <= letter <= run.last))
+  }
+
+  expect Set.of(letter_places(render(drawing.draw(sample, 100)))).size == 181
 }

@@ -1,0 +1,134 @@
+// Numbers the strand, and marks its ends, in places where the labels cover nothing.
+import math { pi }
+import vectors { vec2 }
+import ./grid { Grid }
+import ./layout { Layout, Vec, letter_radius }
+import ./strand { Pair }
+
+// A tick runs from the letter's edge to the text, which fills a box around `center`.
+pub data Label { text: Text, letter: Size, tick: (Vec, Vec), center: Vec, half_size: Vec }
+
+const interval = 10
+
+// A number that has no room moves to a letter this far along, and changes to match.
+const shifts = [0, 1, -1, 2, -2, 3, -3]
+
+const tick_lengths = [0.3, 0.8, 1.4]
+const turns_each_way = 12
+
+// Things that a label has to keep clear of, as discs.
+type Obstacles { discs: List<(Vec, F64)>, nearby: Grid }
+
+pub fn place(placed: Layout, rungs: [Pair]) -> List<Label> {
+  var obstacles = obstacles_of(placed, rungs), labels = List<Label>()
+  forward = directions_of_travel(placed)
+  last = placed.letters.size - 1
+  for (text, letter, away) in [("5′", 0, -forward[0]), ("3′", last, forward[last])] {
+    // The ends are marked even in a tangle.
+    label = obstacles.find_room(text, letter, placed.letters[letter], away)
+      else label_toward(text, letter, placed.letters[letter], away, tick_lengths[0])
+    obstacles.add_label(label)
+    labels.push(label)
+  }
+
+  for target in numbered_letters(placed.letters.size) {
+    for shift in shifts {
+      letter = target + shift
+      if not (0 <= letter <= last)
+          or labels[2..].last_items(2).any(label => label.letter == letter) {
+        continue
+      }
+
+      // The strand runs clockwise, so its outside is on its left.
+      outside = -forward[letter].perpendicular()
+      label =
+        obstacles.find_room("{letter + 1}", letter, placed.letters[letter], outside) else continue
+      obstacles.add_label(label)
+      labels.push(label)
+      break
+    }
+  }
+
+  labels
+}
+
+// The first letter, each tenth one, and the last.
+fn numbered_letters(size: Size) -> List<Size> {
+  List<Size>
+    .filled_by(size, letter => letter)
+    .filter(letter => letter == 0 or (letter + 1) % interval == 0 or letter == size - 1)
+}
+
+// Returns a unit vector for each letter.
+fn directions_of_travel(placed: Layout) -> List<Vec> {
+  points = placed.backbone
+  var directions = List<Vec>()
+  for index, point in points {
+    if not point.is_letter { continue }
+    along = points[min(index + 1, points.size - 1)].at - points[max(index - 1, 0)].at
+    directions.push(along.normalize() else vec2(1.0, 0.0))  // A lone letter has no direction.
+  }
+
+  directions
+}
+
+fn label_toward(text: Str, letter: Size, at: Vec, direction: Vec, tick_length: F64) -> Label {
+  half_size = vec2(0.13 * F64(text.char_count()) + 0.05, 0.24)
+  tip = at + direction * (letter_radius + tick_length)
+  to_edge = min(half_size.x / direction.x.abs(), half_size.y / direction.y.abs())
+  tick = (at + direction * letter_radius, tip)
+  Label { text, letter, tick, center: tip + direction * to_edge, half_size }
+}
+
+// Returns discs that cover a label's text and its tick.
+fn Label.discs(self) -> List<(Vec, F64)> {
+  reach = vec2(max(@half_size.x - 0.15, 0.0), 0.0)
+  text = List.filled_by(5, i => (@center + reach * (F64(i) / 2.0 - 1.0), 0.3))
+  text + List.filled_by(5, i => (@tick.0.mix(@tick.1, F64(i + 1) / 5.0), 0.03))
+}
+
+fn obstacles_of(placed: Layout, rungs: [Pair]) -> Obstacles {
+  var obstacles = Obstacles { discs: [], nearby: Grid.new(1.0) }
+  for at in placed.letters { obstacles.add(at, letter_radius) }
+  for next in 1..placed.backbone.size {
+    obstacles.add_line(placed.backbone[next - 1].at, placed.backbone[next].at)
+  }
+
+  for pair in rungs {
+    obstacles.add_line(placed.letters[pair.left], placed.letters[pair.right])
+  }
+
+  obstacles
+}
+
+fn Obstacles.add(edit self, at: Vec, radius: F64) {
+  @nearby.add(at, @discs.size)
+  @discs.push((at, radius))
+}
+
+fn Obstacles.add_line(edit self, from: Vec, to: Vec) {
+  for i in 0..4 { @add(from.mix(to, (F64(i) + 0.5) / 4.0), 0.14) }
+}
+
+fn Obstacles.add_label(edit self, label: Label) {
+  for (at, radius) in label.discs() { @add(at, max(radius, 0.14)) }
+}
+
+fn Obstacles.has_room(self, at: Vec, radius: F64) -> Bool {
+  @nearby.find_near(at, index => (@discs[index].0 - at).length() < @discs[index].1 + radius) is none
+}
+
+// Prefers a short tick, and then a direction that's near `preferred`.
+fn Obstacles.find_room(self, text: Str, letter: Size, at: Vec, preferred: Vec) -> Label? {
+  for tick_length in tick_lengths {
+    for turn in 0..=turns_each_way {
+      for side in [1.0, -1.0] {
+        direction = preferred.rotate(layout.direction(side * pi * F64(turn) / F64(turns_each_way)))
+        label = label_toward(text, letter, at, direction, tick_length)
+        if label.discs().all(((center, radius)) => @has_room(center, radius)) { return label }
+      }
+    }
+  }
+
+  none
+}
