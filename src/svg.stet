@@ -7,6 +7,7 @@ import ./caption { Row, Topic }
 import ./drawing { Drawing }
 import ./labels { Label }
 import ./layout { Vec, letter_radius }
+import ./strand { Strand }
 
 const style: Html = embed "style.svg"
 const pixels_per_step = 24.0
@@ -159,15 +160,24 @@ fn label_marks(label: Label) -> List<Html> {
   [line("tick", label.tick.0, label.tick.1), text]
 }
 
+// An arc may pass under other letters, so the two that it joins get a ring of its color.
 fn letters(picture: Drawing) -> List<Html> {
+  arc_ends = Set.of(picture.arcs.flat_map(arc => [arc.pair.left, arc.pair.right]))
   var marks = List<Html>()
   for position, at in picture.layout.letters {
     name = picture.strand.letters[position..position + 1]
+    ring = if arc_ends.has(position) { " interlocked" } else { "" }
     marks.push("""
-      <g class="letter {name.upper_ascii()}" transform="translate({coordinates(at)})"><title>{name}{position + 1}</title><circle r="{pixels(letter_radius)}"/><text y="4.6">{name}</text></g>
+      <g class="letter {name.upper_ascii()}{ring}" transform="translate({coordinates(at)})"><title>{tooltip(picture.strand, position)}</title><circle r="{pixels(letter_radius)}"/><text y="4.6">{name}</text></g>
 
       """)
   }
 
   marks
+}
+
+fn tooltip(strand: Strand, position: Size) -> Text {
+  name = "{Char(strand.letters[position])}{position + 1}"
+  partner = strand.partners[position] else return name
+  "{name} pairs with {Char(strand.letters[partner])}{partner + 1}"
 }

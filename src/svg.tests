@@ -112,3 +112,11 @@ test "two letters in just the same place are reported, and untangling parts them
 
   expect Set.of(letter_places(render(drawing.draw(sample, 100)))).size == 181
 }
+
+test "the letters at an arc's ends are ringed, and each letter names its partner" {
+  marks = elements(render(drawing.draw(samples.from_brackets("(([.))]"))), "letter ")
+  tooltips = marks.map(mark => between(mark, "<title>", "<"))
+  expect tooltips[2..5] == ["A3 pairs with A7", "U4", "U5 pairs with C2"]
+  expect marks.map(mark => mark.contains("interlocked"))
+    == [false, false, true, false, false, false, true]
+}
