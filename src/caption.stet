@@ -3,6 +3,7 @@ import unicode
 import unicode/wrapping
 import ./arcs { Arc }
 import ./drawing { Drawing }
+import ./overlaps { Overlap }
 import ./structure { Kind }
 
 // What a row is about, which decides how it looks.
@@ -16,8 +17,8 @@ const title_columns = 40
 // Past this, the caption stops naming interlocked pairs. They're all still drawn.
 const max_named_pairs = 40
 
-// A long overlap is cut short on standard error, since the caption has all of it.
-const max_warning_bytes = 100
+// Past this, the list of overlaps would dwarf the picture. They're all still marked.
+const max_overlap_rows = 12
 
 pub fn rows(picture: Drawing, title: Str?) -> List<Row> {
   var all = List<Row>()
@@ -35,25 +36,23 @@ pub fn rows(picture: Drawing, title: Str?) -> List<Row> {
     all.append(wrap(:arcs, interlocked_pairs(picture.arcs), columns))
   }
 
-  for overlap in picture.overlaps {
-    all.append(wrap(:overlap, "Overlap remains at {overlap.positions()}", columns))
+  all + overlap_rows(picture.overlaps)
+}
+
+fn overlap_rows(overlaps: [Overlap]) -> List<Row> {
+  var all = overlaps.flat_map(
+    overlap => wrap(:overlap, "Overlap remains at {overlap.positions()}", columns)
+  )
+  if all.size > max_overlap_rows {
+    all.truncate(max_overlap_rows)
+    places = overlaps.size.with_noun("place")
+    all.push(Row {
+      topic: :plain,
+      text: "and more, in {places} in all. Each letter is marked in red.",
+    })
   }
 
   all
-}
-
-// Returns a line for standard error, if anything overlaps.
-pub fn warning(picture: Drawing) -> Text? {
-  if picture.overlaps.is_empty() { return none }
-
-  places = picture.overlaps.map(overlap => overlap.positions()).join("; ")
-  shown = if places.size <= max_warning_bytes {
-    places
-  } else {
-    "{places.first_bytes(max_warning_bytes).cut_last(' ').0} and more"
-  }
-
-  "overlap remains in {picture.overlaps.size.with_noun("place")}, marked in red: {shown}"
 }
 
 fn summary(picture: Drawing) -> Text {

@@ -1,7 +1,6 @@
 import cli
 import io
 import system
-import ./caption
 import ./drawing
 import ./input
 import ./svg
@@ -45,7 +44,9 @@ fn run(options: Options) {
     fail Failure.write_failed("{e}")
   }
 
-  if caption.warning(picture) is some(warning) { io.print_error("rnadraw: {warning}") }
+  for overlap in picture.overlaps {
+    io.print_error("rnadraw: overlap remains at {overlap.positions()}")
+  }
 }
 
 fn report(exit_code: u8, message: Str) -> u8 {

@@ -43,10 +43,7 @@ test "an overlap is reported on standard error, and the picture is still made" w
     expect run_command(
       "-o new.svg --no-untangle",
       input: samples.to_input(samples.from_brackets(samples.curl)),
-    )
-      == CommandResult {
-        stderr: "rnadraw: overlap remains in 1 place, marked in red: 1-4, 7-11, 36, 41-54, 67-72\n",
-      }
+    ) == CommandResult { stderr: "rnadraw: overlap remains at 1-4, 7-11, 36, 41-54, 67-72\n" }
 
     expect (read_file("new.svg") else "").contains("Overlap remains at")
   })

@@ -120,3 +120,14 @@ test "the letters at an arc's ends are ringed, and each letter names its partner
   expect marks.map(mark => mark.contains("interlocked"))
     == [false, false, true, false, false, false, true]
 }
+
+test "a long list of overlaps is cut short, and all of them are still marked" {
+  picture = drawing.draw(samples.from_brackets("{samples.curl}{".".repeat(40)}".repeat(15)))
+  text = render(picture)
+  expect picture.overlaps.size == 30  // Each curl also crosses the exterior loop.
+  expect caption_of(text).count(row => row.starts_with("Overlap remains")) == 12
+  expect caption_of(text).last() == "and more, in 30 places in all. Each letter is marked in red."
+
+  runs = picture.overlaps.flat_map(overlap => overlap.runs)
+  expect elements(text, "overlap").size == runs.sum(run => run.last - run.first + 1)
+}
