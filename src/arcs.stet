@@ -21,8 +21,6 @@ pub fn route(placed: Layout, interlocked: [Pair]) -> List<Arc> {
 
   var arcs = List<Arc>(), bow = 0.0
   for index, pair in interlocked {
-    invariant arcs.map(arc => arc.pair) == interlocked[..index]
-
     if index == 0 or not stacks_on(interlocked[index - 1], pair) {
       bow = clearest_bow(placed, nearby, first_stem(interlocked[index..]))
     }

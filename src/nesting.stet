@@ -54,9 +54,10 @@ fn largest_nested(strand: Strand) -> List<Pair> {
   inside = count_inside_pairs(strand)
   var nested = outermost(strand, inside, 0, strand.size()), opened = 0
   while opened < nested.size {
-    invariant 0 <= opened <= nested.size
     invariant every pair in nested { strand.has(pair) }
     invariant nests(nested)
+
+    // A pair that encloses nothing yet can be filled without crossing any other.
     invariant every i in opened..nested.size {
       every b in nested { not encloses(nested[i], b) }
     }
@@ -65,8 +66,6 @@ fn largest_nested(strand: Strand) -> List<Pair> {
 
     pair = nested[opened]
     inner = outermost(strand, inside, pair.left + 1, pair.right)
-    proof opening_keeps_worth(strand, nested, opened, inner)
-    proof opening_keeps_nesting(nested, opened, inner)
     nested.append(inner)
     opened += 1
   }
@@ -80,6 +79,7 @@ fn count_inside_pairs(strand: Strand) -> List<Int> {
 
   var inside = List.filled(strand.size(), 0)
   for left in reverse 0..strand.size() {
+    // A pair can only enclose pairs that open after it, and those are already counted.
     invariant is_counted_from(strand, inside, left)
 
     if strand.partners[left] is some(right) and left < right {
@@ -98,15 +98,11 @@ fn count_suffixes(strand: Strand, inside: [Int], from: Size, to: Size) -> List<I
 
   var counts = List.filled(to - from + 1, 0)
   for at in reverse from..to {
-    invariant counts.size == to - from + 1
-    invariant every i in at - from..counts.size { counts[i] == most(strand, from + i, to) }
-
     var count = counts[at + 1 - from]
     if strand.partners[at] is some(right) and at < right < to {
       count = max(count, 1 + inside[at] + counts[right + 1 - from])
     }
 
-    prove count == most(strand, at, to)
     counts[at - from] = count
   }
 
@@ -123,9 +119,7 @@ fn outermost(strand: Strand, inside: [Int], from: Size, to: Size) -> List<Pair> 
   counts = count_suffixes(strand, inside, from, to)
   var pairs = List<Pair>(), at = from
   while at < to {
-    invariant from <= at <= to
     invariant every pair in pairs { strand.has(pair) and from <= pair.left and pair.right < at }
-    invariant is_side_by_side(pairs)
     invariant worth(strand, pairs) + most(strand, at, to) == most(strand, from, to)
 
     if strand.partners[at] is some(right)

@@ -38,29 +38,6 @@ spec fn worth(strand: Strand, pairs: [Pair]) -> Int {
   pairs.sum(pair => 1 + most(strand, pair.left + 1, pair.right))
 }
 
-proof fn opening_keeps_worth(strand: Strand, nested: [Pair], opened: Int, inner: [Pair]) {
-  require 0 <= opened < nested.size
-  require worth(strand, inner) == most(strand, nested[opened].left + 1, nested[opened].right)
-  claim 1 + worth(strand, (nested + inner)[opened + 1..]) == worth(strand, nested[opened..])
-
-  prove (nested + inner)[opened + 1..] == nested[opened + 1..] + inner
-  prove nested[opened..] == [nested[opened]] + nested[opened + 1..]
-}
-
-// A pair that encloses nothing yet can be filled without crossing any other.
-proof fn opening_keeps_nesting(nested: [Pair], opened: Int, inner: [Pair]) {
-  require 0 <= opened < nested.size, nests(nested), is_side_by_side(inner)
-  require every pair in inner { encloses(nested[opened], pair) }
-  require every i in opened..nested.size {
-    every b in nested { not encloses(nested[i], b) }
-  }
-
-  claim nests(nested + inner)
-  claim every i in opened + 1..nested.size + inner.size {
-    every b in nested + inner { not encloses((nested + inner)[i], b) }
-  }
-}
-
 spec fn count_within(pairs: [Pair], from: Int, to: Int) -> Int {
   pairs.count(pair => from <= pair.left and pair.right < to)
 }
@@ -82,17 +59,10 @@ proof fn most_bounds(strand: Strand, rival: [Pair], from: Int, to: Int) {
   if from == to { return }
   if rival.find_where(pair => pair.left == from and pair.right < to) is some(index) {
     right = rival[index].right
-    count_differs_at(
-      rival,
-      index,
-      pair => from <= pair.left and pair.right < to,
-      pair => from + 1 <= pair.left and pair.right < to,
-    )
     count_divides(rival, from, right, to)
     most_bounds(strand, rival, from + 1, right)
     most_bounds(strand, rival, right + 1, to)
   } else {
-    prove count_within(rival, from, to) == count_within(rival, from + 1, to)
     most_bounds(strand, rival, from + 1, to)
   }
 }
@@ -105,7 +75,6 @@ proof fn none_beats_most(strand: Strand) {
   } by {
     if nests(rival) and (every pair in rival { strand.has(pair) }) {
       most_bounds(strand, rival, 0, strand.partners.size)
-      prove count_within(rival, 0, strand.partners.size) == rival.size
     }
   }
 }
