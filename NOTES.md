@@ -7,6 +7,8 @@
   line. Dropping either pair would break "every excluded pair is still drawn".
 - **Which nested set is drawn when several are as large?** The one that keeps the pair that opens
   earliest on the strand.
+- **What counts as an overlap?** Letters, the backbone or rungs that touch where they aren't joined.
+  Arcs have to cross the drawing, so they don't count, and nor do labels.
 
 ## Rules that must always hold
 1. Every letter of my strand is drawn once, in strand order.
@@ -14,8 +16,19 @@
 3. The pairs drawn as ladders never cross, and no larger set of my pairs could be drawn that way.
 4. Every pair that I listed is drawn, as a rung or as an arc, and no other pair is.
 5. Untangling never changes the order of the branches around a loop.
-6. If letters or lines still overlap, the picture tells me where.
+6. If letters, the backbone or rungs still overlap, the picture tells me where.
 
 ## Other rules
 - A pair that is listed twice, in either order, counts once.
 - Any two letters may pair, even neighbors. The program doesn't check the chemistry.
+- A letter is any of A to Z, in either case, and is shown as it was written.
+- The strand runs clockwise, and its ends lie on an open circle that has no tint.
+- A drawing with no overlap isn't untangled. Untangling is dropped if it doesn't leave fewer letters
+  in overlaps.
+- A stem of one pair has a short neck, so its letters lie just off the circles beside it.
+- The first letter, each tenth and the last are numbered. A number that has no room moves up to three
+  letters along, and changes to match. If there's no room there either, it's left out.
+- Pointing at a letter shows its position and its partner.
+- The caption names the first 40 interlocked pairs, and has at most 12 rows of overlaps. The rest are
+  still drawn or marked, and standard error lists every overlap.
+- The picture never replaces the input file that was named.
