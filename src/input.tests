@@ -1,3 +1,6 @@
+import random
+import ./samples
+
 fn pairs_in(text: Str) -> List<(Int, Int)> {
   parse(text).strand.pairs().map(pair => (pair.left + 1, pair.right + 1))
 }
@@ -44,4 +47,56 @@ test "damaged input is read or refused" (position: u8, replacement: Char) {
   valid = "> t\nGGGAAACCC # c\n1 9\n2-8, (3, 7)\n"
   at = Int(position) % valid.size
   _ = refusal_of("{valid[..at]}{replacement}{valid[at + 1..]}")
+}
+
+const alphabet = "ABCDEFGHIJKLMNOPQRSTUVWXYZabcdefghijklmnopqrstuvwxyz"
+
+fn one_of(choices: [Str], edit rng: random.Rng) -> Text { choices[rng.below(choices.size)] }
+
+fn line_break(edit rng: random.Rng) -> Text {
+  one_of(["\n", "\r\n", "\n\n", " \t\n  ", " # GC > 1-2\n", "\n# 1 2\r\n"], edit rng)
+}
+
+// Mixes all the ways of writing that README.md and NOTES.md allow. The pairs are shuffled, a third
+// of them are listed twice, and either position may come first.
+fn written_freely(letters: Str, pairs: [Pair], edit rng: random.Rng) -> Text {
+  var text = one_of(["", "> GC 1-2\n", "\u{feff}", "# 1 2\n\n"], edit rng)
+  for letter in letters.chars {
+    text += "{letter}" + one_of(["", "", "", " ", line_break(edit rng)], edit rng)
+  }
+
+  var listed = pairs + pairs[..pairs.size / 3]
+  rng.shuffle(edit listed)
+  text += line_break(edit rng)
+  for pair in listed {
+    var a = pair.left + 1, b = pair.right + 1
+    if rng.chance(0.5) { swap(edit a, edit b) }
+    text += one_of(["{a} {b}", "{a}\t{b}", "{a}-{b}", "{a},{b}", "({a}, {b})"], edit rng)
+    text += one_of([" ", ", ", line_break(edit rng)], edit rng)
+  }
+
+  text
+}
+
+test "a strand that's written out is read back the same" (seed: u64, last: u8, pair_count: u8) {
+  var rng = random.new(seed), letters = ""
+  for _ in 0..=last { letters += "{Char(alphabet[rng.below(alphabet.size)])}" }
+
+  sample = samples.scrambled(letters.size, pair_count, seed)
+  expect parse(samples.to_input(sample)).strand == sample
+
+  read_back = parse(written_freely(letters, sample.pairs(), edit rng)).strand
+  expect read_back.letters == letters
+  expect read_back.partners == sample.partners
+}
+
+test "a second partner is refused, wherever it's listed" (seed: u64, size: u8, pair_count: u8) {
+  sample = samples.scrambled(Int(size) + 3, Int(pair_count) + 1, seed)
+  var rng = random.new(seed)
+  Pair { left, right } = rng.choice(sample.pairs()) else panic("there's a pair")
+  others = List.filled_by(sample.size(), at => at).filter(at => at != left and at != right)
+  other = rng.choice(others) else panic("there's a third letter")
+  var lines = samples.to_input(sample).lines().map(line => "{line}")
+  lines.insert(rng.between(1, lines.size), "{each(left, right) + 1} {other + 1}")
+  expect refusal_of(lines.join("\n")).contains("is already paired with")
 }
