@@ -1,6 +1,9 @@
 // These tests run the real main on a simulated machine.
 import server/scenarios { CommandResult, check_all_or_nothing, read_file, run_command }
-import ./samples
+import ./audit
+import ./samples { Family }
+import ./strand { Strand }
+import ./viewer
 
 const hairpin = "GGGAAACCC\n1 9\n2 8\n3 7\n"
 
@@ -55,4 +58,41 @@ test "a drawing is untangled unless that's turned off" with scenarios {
     expect run_command("-o new.svg", input: curl) == CommandResult {}
     expect run_command("in --max-growth 0").exit_code == 2
   })
+}
+
+table Untangling | arguments: Str {
+  usual          | ""
+  cramped        | "--max-growth 2"
+  rigid          | "--max-growth 1"
+  off            | "--no-untangle"
+}
+
+// Runs the command, and judges the picture that it prints.
+fn audit_command(sample: Strand, untangling: Untangling) {
+  with_tool(() => {
+    printed = run_command(untangling.arguments, input: samples.to_input(sample))
+    expect printed.exit_code == 0
+    audit.check(viewer.view(printed.stdout), sample)
+  })
+}
+
+test "the picture of a crowded strand keeps the rules" (
+  family: Family,
+  size: u8,
+  seed: u64,
+  untangling: Untangling,
+) with scenarios {
+  audit_command(samples.of_family(family, size, seed), untangling)
+}
+
+test "the picture of a tiny strand keeps the rules" (last: u8, pairs: u8, seed: u64)
+    with scenarios {
+  audit_command(samples.scrambled(1 + last % 12, pairs % 7, seed), :usual)
+}
+
+const trna: Str = embed "../examples/trna.txt"
+const crowded: Str = embed "../examples/crowded.txt"
+
+test "the pictures of the examples keep the rules" with scenarios {
+  audit_command(input.parse(each(trna, crowded)).strand, each(Untangling.all))
 }

@@ -54,6 +54,44 @@ fn loop_brackets(size: Int, edit rng: random.Rng) -> Text {
   text
 }
 
+// Adds pairs at random between a folded strand's loose letters, as its pseudoknots.
+pub fn knotted(size: Int, seed: u64) -> Strand {
+  var strand = branched(size, seed), rng = random.new(seed)
+  loose = List<Size>.filled_by(strand.size(), at => at).filter(at => strand.partners[at] is none)
+  ends = rng.sample(loose, loose.size / 4)
+  for index in 0..ends.size / 2 {
+    (one, other) = (ends[2 * index], ends[2 * index + 1])
+    strand.add(Pair { left: min(one, other), right: max(one, other) })
+  }
+
+  strand
+}
+
+// Returns a strand that no real one is like: lone pairs, paired neighbors and loops with no
+// letters.
+pub fn thorny(size: Int, seed: u64) -> Strand {
+  var rng = random.new(seed), text = "", depth = 0
+  while text.size + depth < size {
+    step = rng.between(if depth == 0 { 0 } else { -1 }, 1)
+    text += [")", ".", "("][step + 1]
+    depth += step
+  }
+
+  from_brackets(text + ")".repeat(depth))
+}
+
+pub type Family = scrambled | branched | knotted | thorny
+
+// Returns a strand of a few hundred letters. Most need untangling, even if `size` is small.
+pub fn of_family(family: Family, size: u8, seed: u64) -> Strand {
+  match family {
+    :scrambled => scrambled(Int(size) + 350, Int(size) + 175, seed)
+    :thorny => thorny(Int(size) + 100, seed)
+    :branched => branched(Int(size) + 150, seed)
+    :knotted => knotted(Int(size) + 150, seed)
+  }
+}
+
 fn letters(size: Size) -> Text { "GCAUUGA".repeat(size).first_bytes(size) }
 
 // Writes a strand as the program's input.

@@ -2,16 +2,7 @@
 import ./nesting
 import ./samples
 import ./strand { Pair }
-
-fn between(text: Str, before: Str, after: Str) -> Text {
-  (text.cut_text(before).1 else panic("no {before} in {text}")).cut_text(after).0
-}
-
-fn elements(text: Str, class: Str) -> List<Str> {
-  text.lines().filter(element => element.contains(" class=\"{class}"))
-}
-
-fn attribute(element: Str, name: Str) -> Text { between(element, " {name}=\"", "\"") }
+import ./viewer { attribute, between, elements }
 
 fn letter_places(text: Str) -> List<Text> {
   elements(text, "letter ").map(element => between(element, "translate(", ")"))

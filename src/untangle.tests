@@ -96,3 +96,11 @@ test "a bulge that was straightened bends again if it has room" {
   expect spread(loops, natural, 20)[1].headings[0].is_near(pi, 1e-6)
   expect untangle(loops, natural, 20)[1].is_near(natural[1])
 }
+
+test "most of each family's strands need untangling, so the tests that draw them reach it" {
+  family = each(samples.Family.all)
+  tangled = List<u64>
+    .filled_by(20, seed => u64(seed))
+    .count(seed => not drawing.draw(samples.of_family(family, 0, seed)).overlaps.is_empty())
+  expect tangled > 10
+}

@@ -1,0 +1,61 @@
+// Reads a finished SVG, for the other modules' tests. It uses none of the code that drew it.
+import vectors { Vec2, vec2 }
+
+// A place in the picture, in pixels.
+pub type Spot = Vec2<F64>
+
+pub data Letter { name: Text, at: Spot, tooltip: Text }
+pub data Line { from: Spot, to: Spot }
+pub data Curve { from: Spot, control: Spot, to: Spot }
+
+pub data Picture {
+  letters: List<Letter>,
+  backbone: List<Spot>,
+  rungs: List<Line>,
+  arcs: List<Curve>,
+}
+
+pub fn view(text: Str) -> Picture {
+  [backbone] = elements(text, "backbone") else panic("there isn't just one backbone")
+  Picture {
+    letters: elements(text, "letter ").map(element => Letter {
+      name: between(between(element, "<text", "/text>"), ">", "<"),
+      at: spot(between(element, "translate(", ")")),
+      tooltip: between(element, "<title>", "<"),
+    }),
+    backbone: attribute(backbone, "points").words().map(point => spot(point)),
+    rungs: elements(text, "rung").map(element => line(element)),
+    arcs: elements(text, "arc").map(element => curve(element)),
+  }
+}
+
+pub fn between(text: Str, before: Str, after: Str) -> Text {
+  (text.cut_text(before).1 else panic("no {before} in {text}")).cut_text(after).0
+}
+
+pub fn elements(text: Str, class: Str) -> List<Str> {
+  text.lines().filter(element => element.contains(" class=\"{class}"))
+}
+
+pub fn attribute(element: Str, name: Str) -> Text { between(element, " {name}=\"", "\"") }
+
+fn number(text: Str) -> F64 { text.to_float() else panic("{text} isn't a number") }
+
+fn spot(text: Str) -> Spot {
+  (x, some(y)) = text.cut(',') else panic("{text} isn't a point")
+  vec2(number(x), number(y))
+}
+
+fn spot_in(element: Str, x: Str, y: Str) -> Spot {
+  vec2(number(attribute(element, x)), number(attribute(element, y)))
+}
+
+fn line(element: Str) -> Line {
+  Line { from: spot_in(element, "x1", "y1"), to: spot_in(element, "x2", "y2") }
+}
+
+fn curve(element: Str) -> Curve {
+  path = attribute(element, "d")
+  ["M", from, "Q", control, to] = path.words().list() else panic("{path} isn't one curve")
+  Curve { from: spot(from), control: spot(control), to: spot(to) }
+}
