@@ -1,7 +1,17 @@
-// Judges a finished picture by the rules in NOTES.md. It uses none of the code that drew it.
+// Judges a finished picture by the rules in NOTES.md. It shares no geometry with the program.
+import math { tau }
+import ./drawing
 import ./nesting
+import ./samples
 import ./strand { Pair, Strand }
-import ./viewer { Line, Picture }
+import ./svg
+import ./viewer { Disc, Line, Picture, Spot }
+
+// The usual distance between neighboring letters, in pixels.
+const step = 24.0
+
+// Places are written to a tenth of a pixel, so a distance can be off by this much.
+const rounding = 0.15
 
 pub fn check(picture: Picture, sample: Strand) {
   expect picture.letters.map(letter => letter.name).join("") == sample.letters
@@ -21,6 +31,8 @@ pub fn check(picture: Picture, sample: Strand) {
   rungs = sample.pairs().filter(pair => picture.rungs.has(join_of(picture, pair)))
   expect rungs.size == nesting.split(sample).nested.size
   expect not rungs.any(a => rungs.any(b => a.left < b.left < a.right < b.right))
+
+  expect keeps_branch_order(picture, rungs)
 }
 
 fn tooltips(sample: Strand) -> List<Text> {
@@ -43,4 +55,70 @@ fn stops_along_backbone(picture: Picture) -> List<Size> {
 
 fn join_of(picture: Picture, pair: Pair) -> Line {
   Line { from: picture.letters[pair.left].at, to: picture.letters[pair.right].at }
+}
+
+// Whether each loop's letters and branches go around it just once, clockwise, in strand order.
+fn keeps_branch_order(picture: Picture, rungs: [Pair]) -> Bool {
+  closes_at = Map.of(rungs, pair => (pair.left, pair.right))
+  innermost = rungs.filter(pair => closes_at.get(pair.left + 1) != pair.right - 1)
+  if innermost.size != picture.loops.size { return false }
+
+  for pair in innermost {
+    rim = [picture.letters[pair.left].at]
+      + rim_of(picture, closes_at, pair.left + 1, pair.right)
+      + [picture.letters[pair.right].at]
+
+    has_disc = picture.loops.any(disc => {
+      rim.all(at => is_on_rim(at, disc)) and goes_around(rim, disc.center)
+    })
+
+    if not has_disc { return false }
+  }
+
+  exterior = rim_of(picture, closes_at, 0, picture.letters.size)
+  first_stem = rungs.first() else return true
+  goes_around(exterior, center_behind(join_of(picture, first_stem), exterior))
+}
+
+// Returns the loose letters in `from..to`, and the first pair of each branch there.
+fn rim_of(picture: Picture, closes_at: Map<Size, Size>, from: Size, to: Size) -> List<Spot> {
+  var rim = List<Spot>(), letter = from
+  while letter < to {
+    rim.push(picture.letters[letter].at)
+    letter = closes_at.get(letter) else letter + 1
+  }
+
+  rim
+}
+
+// A neck holds a lone pair up to half a step outside the circle.
+fn is_on_rim(at: Spot, disc: Disc) -> Bool {
+  error = rounding + 0.05  // The radius is rounded too.
+  -error < (at - disc.center).length() - disc.radius < step / 2.0 + error
+}
+
+fn goes_around(rim: [Spot], center: Spot) -> Bool {
+  angles = rim.map(at => (at.y - center.y).atan2(at.x - center.x))
+  turns = angles.map(angle => (angle - angles[0]).floor_mod(tau))
+  every next in 1..turns.size { turns[next - 1] < turns[next] }
+}
+
+// The exterior loop has no tint to show its center. That lies behind any of its stems, and is as
+// far from there as from the rest of the rim.
+fn center_behind(rung: Line, rim: [Spot]) -> Spot {
+  middle = rung.from.mix(rung.to, 0.5)
+  inward = (rung.to - rung.from).perpendicular().normalize_or_zero()
+  farthest = rim.map(at => at - middle).max_by(offset => offset.length()) else panic("no rim")
+  middle + inward * (farthest.length_squared() / max(2.0 * farthest.dot(inward), 1.0))
+}
+
+test "the audit notices branches that have changed places, on any loop" {
+  (brackets, one, other) =
+    each(("((.((...)).((...)).))", 3, 11), ("((...)).((...)).((...))", 8, 16))
+  sample = samples.from_brackets(brackets)
+  var picture = viewer.view(svg.render(drawing.draw(sample)))
+  expect keeps_branch_order(picture, sample.pairs())
+
+  for offset in 0..7 { picture.letters.swap(one + offset, other + offset) }
+  expect not keeps_branch_order(picture, sample.pairs())
 }

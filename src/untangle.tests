@@ -72,6 +72,15 @@ test "branches keep their order, even where they don't fit" (seed: u64, size: u8
   }
 }
 
+test "branches keep their order in the finished drawing, at any growth" (
+  family: samples.Family,
+  size: u8,
+  seed: u64,
+  growth: Growth,
+) {
+  expect keeps_order(drawing.draw(samples.of_family(family, size, seed), growth))
+}
+
 test "the check of order notices two branches that have changed places" {
   var picture = drawing.draw(samples.from_brackets("((.((...)).((...)).))"))
   expect keeps_order(picture)

@@ -6,6 +6,7 @@ pub type Spot = Vec2<F64>
 
 pub data Letter { name: Text, at: Spot, tooltip: Text }
 pub data Line { from: Spot, to: Spot }
+pub data Disc { center: Spot, radius: F64 }
 pub data Curve { from: Spot, control: Spot, to: Spot }
 
 pub data Picture {
@@ -13,6 +14,7 @@ pub data Picture {
   backbone: List<Spot>,
   rungs: List<Line>,
   arcs: List<Curve>,
+  loops: List<Disc>,  // These are the tints.
 }
 
 pub fn view(text: Str) -> Picture {
@@ -26,6 +28,7 @@ pub fn view(text: Str) -> Picture {
     backbone: attribute(backbone, "points").words().map(point => spot(point)),
     rungs: elements(text, "rung").map(element => line(element)),
     arcs: elements(text, "arc").map(element => curve(element)),
+    loops: ["hairpin", "bulge", "interior", "branching"].flat_map(kind => discs(text, kind)),
   }
 }
 
@@ -52,6 +55,13 @@ fn spot_in(element: Str, x: Str, y: Str) -> Spot {
 
 fn line(element: Str) -> Line {
   Line { from: spot_in(element, "x1", "y1"), to: spot_in(element, "x2", "y2") }
+}
+
+fn discs(text: Str, class: Str) -> List<Disc> {
+  elements(text, class).map(element => Disc {
+    center: spot_in(element, "cx", "cy"),
+    radius: number(attribute(element, "r")),
+  })
 }
 
 fn curve(element: Str) -> Curve {
