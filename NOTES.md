@@ -8,7 +8,8 @@
 - **Which nested set is drawn when several are as large?** The one that keeps the pair that opens
   earliest on the strand.
 - **What counts as an overlap?** Letters, the backbone or rungs that touch where they aren't joined.
-  Arcs have to cross the drawing, so they don't count, and nor do labels.
+  A letter's outline is part of it. Arcs have to cross the drawing, so they don't count, and nor do
+  labels.
 
 ## Rules that must always hold
 1. Every letter of my strand is drawn once, in strand order.

@@ -5,6 +5,7 @@ import ./nesting
 import ./samples
 import ./strand { Pair, Strand }
 import ./svg
+import ./touching
 import ./viewer { Disc, Line, Picture, Spot }
 
 // The usual distance between neighboring letters, in pixels.
@@ -13,7 +14,8 @@ const step = 24.0
 // Places are written to a tenth of a pixel, so a distance can be off by this much.
 const rounding = 0.15
 
-pub fn check(picture: Picture, sample: Strand) {
+// `stderr` is what the command said as it drew the picture.
+pub fn check(picture: Picture, stderr: Str, sample: Strand) {
   expect picture.letters.map(letter => letter.name).join("") == sample.letters
   expect picture.letters.map(letter => letter.tooltip) == tooltips(sample)
 
@@ -33,6 +35,44 @@ pub fn check(picture: Picture, sample: Strand) {
   expect not rungs.any(a => rungs.any(b => a.left < b.left < a.right < b.right))
 
   expect keeps_branch_order(picture, rungs)
+  check_overlaps(picture, stderr, touching.contacts(picture, stops, rungs, rounding))
+}
+
+fn check_overlaps(picture: Picture, stderr: Str, contacts: [touching.Contact]) {
+  reports = stderr.lines().map(line => {
+    line.strip_prefix("rnadraw: overlap remains at ") else panic("{line} isn't an overlap")
+  })
+
+  // All ink that touches is reported, and no other. Within rounding, it may go either way.
+  reported = reports.flat_map(report => letters_in(report))
+  touched = contacts.filter(contact => contact.gap < -rounding).flat_map(contact => contact.letters)
+  expect touched.filter(letter => not reported.has(letter)) == []
+  near = Set.of(contacts.flat_map(contact => contact.letters))
+  expect reported.filter(letter => not near.has(letter)) == []
+  expect Set.of(reported).size == reported.size
+
+  // The picture marks the same letters, and lists the same places until it runs out of rows.
+  expect picture.halos.map(halo => halo.center) == reported.map(at => picture.letters[at].at)
+  whole = reports.map(report => "Overlap remains at {report}").join(" ")
+  first = picture.caption.find_where(row => row.starts_with("Overlap")) else picture.caption.size
+  rows = picture.caption[first..]
+  if rows.size <= 12 {
+    expect rows.join(" ") == whole
+  } else {
+    expect rows.size == 13 and rows[12].starts_with("and more, in {reports.size} place")
+    expect whole.starts_with(rows[..12].join(" ") + " ")
+  }
+}
+
+// Reads positions such as "12-18, 40", which count from 1.
+fn letters_in(positions: Str) -> List<Size> {
+  var letters = List<Size>()
+  for run in positions.split(',') {
+    ends = run.trim().split('-').map(end => end.to_int() else panic("{run} isn't a run"))
+    for position in ends[0]..=ends[ends.size - 1] { letters.push(position - 1) }
+  }
+
+  letters
 }
 
 fn tooltips(sample: Strand) -> List<Text> {

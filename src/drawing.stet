@@ -2,7 +2,7 @@
 import ./arcs { Arc }
 import ./labels { Label }
 import ./layout { Layout }
-import ./nesting
+import ./nesting { Split }
 import ./overlaps { Overlap }
 import ./shape { Shape }
 import ./strand { Pair, Strand }
@@ -42,7 +42,7 @@ pub fn draw(strand: Strand, max_growth: Growth? = none) -> Drawing {
 
   split = nesting.split(strand)
   loops = structure.find_loops(strand.size(), split.nested)
-  best = arrange(loops, split.nested, max_growth)
+  best = arrange(loops, split, max_growth)
   Drawing {
     strand,
     rungs: split.nested,
@@ -55,19 +55,19 @@ pub fn draw(strand: Strand, max_growth: Growth? = none) -> Drawing {
 }
 
 // Keeps the natural shapes unless untangling leaves fewer letters in overlaps.
-fn arrange(loops: [Loop], rungs: [Pair], max_growth: Growth?) -> Attempt {
+fn arrange(loops: [Loop], split: Split, max_growth: Growth?) -> Attempt {
   natural = loops.map(ring => shape.natural(ring))
-  plain = attempt(loops, natural, rungs)
+  plain = attempt(loops, natural, split)
   growth = max_growth else return plain
   if plain.overlaps.is_empty() { return plain }
 
-  untangled = attempt(loops, untangle.untangle(loops, natural, growth), rungs)
+  untangled = attempt(loops, untangle.untangle(loops, natural, growth), split)
   if untangled.overlapping_letters() < plain.overlapping_letters() { untangled } else { plain }
 }
 
-fn attempt(loops: [Loop], shapes: [Shape], rungs: [Pair]) -> Attempt {
+fn attempt(loops: [Loop], shapes: [Shape], split: Split) -> Attempt {
   placed = layout.place(loops, shapes)
-  Attempt { layout: placed, overlaps: overlaps.find(placed, rungs) }
+  Attempt { layout: placed, overlaps: overlaps.find(placed, split.nested, split.interlocked) }
 }
 
 fn Attempt.overlapping_letters(self) -> Int {

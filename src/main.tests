@@ -72,7 +72,7 @@ fn audit_command(sample: Strand, untangling: Untangling) {
   with_tool(() => {
     printed = run_command(untangling.arguments, input: samples.to_input(sample))
     expect printed.exit_code == 0
-    audit.check(viewer.view(printed.stdout), sample)
+    audit.check(viewer.view(printed.stdout), printed.stderr, sample)
   })
 }
 
@@ -95,4 +95,12 @@ const crowded: Str = embed "../examples/crowded.txt"
 
 test "the pictures of the examples keep the rules" with scenarios {
   audit_command(input.parse(each(trna, crowded)).strand, each(Untangling.all))
+}
+
+test "the picture of a curl keeps the rules" with scenarios {
+  audit_command(samples.from_brackets(samples.curl), each(Untangling.all))
+}
+
+test "ink that touches only at a letter's outline is reported" with scenarios {
+  audit_command(samples.scrambled(350, 175, 0), :off)
 }

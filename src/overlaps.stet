@@ -1,7 +1,7 @@
 // Finds where letters, the backbone and rungs run into each other.
 import graph { UnionFind }
 import ./grid { Grid }
-import ./layout { Layout, Vec, letter_radius }
+import ./layout { Layout, Point, Vec, letter_radius }
 import ./strand { Pair }
 
 // The letters from `first` to `last`, inclusive.
@@ -10,14 +10,17 @@ pub data Run { first: Size, last: Size }
 // Stretches of the strand that run into each other, in strand order.
 pub data Overlap { runs: List<Run> }
 
-// Half the width of the thickest line.
-const line_radius = 0.0625
+// Half the width of each stroke in style.svg, in steps of 24 pixels.
+const backbone_radius = 1.0 / 24.0
+const rung_radius = 1.5 / 24.0
+const outline_radius = 0.5 / 24.0
+const ring_radius = 1.1 / 24.0  // This outlines the letters at an arc's ends.
 
 // Some ink: all that's within `radius` of a segment. It belongs to one letter, or joins two.
 data Mark { from: Vec, to: Vec, radius: F64, one: Size, other: Size }
 
-pub fn find(placed: Layout, nested: [Pair]) -> List<Overlap> {
-  marks = marks_of(placed, nested)
+pub fn find(placed: Layout, nested: [Pair], interlocked: [Pair] = []) -> List<Overlap> {
+  marks = marks_of(placed, nested, interlocked)
   widest = marks.map(mark => (mark.to - mark.from).length() + 2.0 * mark.radius).max()
   var nearby = Grid.new(widest else return [])
   for index, mark in marks { nearby.add(mark.middle(), index) }
@@ -71,26 +74,26 @@ fn runs_of(is_hit: [Bool]) -> List<Run> {
   runs
 }
 
-fn marks_of(placed: Layout, nested: [Pair]) -> List<Mark> {
+fn marks_of(placed: Layout, nested: [Pair], interlocked: [Pair] = []) -> List<Mark> {
+  arc_ends = Set.of(interlocked.flat_map(pair => [pair.left, pair.right]))
   var marks = List<Mark>()
   for letter, at in placed.letters {
-    marks.push(Mark { from: at, to: at, radius: letter_radius, one: letter, other: letter })
+    radius = letter_radius + if arc_ends.has(letter) { ring_radius } else { outline_radius }
+    marks.push(Mark { from: at, to: at, radius, one: letter, other: letter })
   }
 
   for next in 1..placed.backbone.size {
-    point = placed.backbone[next - 1]
-    marks.push(line(point.at, placed.backbone[next].at, point.letter, point.letter + 1))
+    Point { at, letter, .. } = placed.backbone[next - 1]
+    to = placed.backbone[next].at
+    marks.push(Mark { from: at, to, radius: backbone_radius, one: letter, other: letter + 1 })
   }
 
   for pair in nested {
-    marks.push(line(placed.letters[pair.left], placed.letters[pair.right], pair.left, pair.right))
+    (from, to) = (placed.letters[pair.left], placed.letters[pair.right])
+    marks.push(Mark { from, to, radius: rung_radius, one: pair.left, other: pair.right })
   }
 
   marks
-}
-
-fn line(from: Vec, to: Vec, one: Size, other: Size) -> Mark {
-  Mark { from, to, radius: line_radius, one, other }
 }
 
 fn Mark.middle(self) -> Vec { @from.mix(@to, 0.5) }

@@ -1,19 +1,27 @@
 import vectors { vec2 }
-import ./layout { Point }
 import ./nesting
 import ./samples
 import ./shape
 import ./structure
 
-fn overlaps_along(places: [(F64, F64)], nested: [Pair] = []) -> List<Text> {
+fn overlaps_along(places: [(F64, F64)], nested: [Pair] = [], arcs: [Pair] = []) -> List<Text> {
   letters = places.map(((x, y)) => vec2(x, y))
   backbone =
     List.filled_by(letters.size, letter => Point { at: letters[letter], letter, is_letter: true })
-  find(Layout { backbone, letters, frames: [], circles: [] }, nested).map(o => o.positions())
+  find(Layout { backbone, letters, frames: [], circles: [] }, nested, arcs).map(o => o.positions())
 }
 
 test "a strand that only comes close has no overlap" {
-  expect overlaps_along([(0.0, 0.0), (1.0, 0.0), (1.0, 0.81), (0.0, 0.81)]) == []
+  expect overlaps_along([(0.0, 0.0), (1.0, 0.0), (1.0, 0.85), (0.0, 0.85)]) == []
+}
+
+test "the ring at an arc's end can touch what a plain outline wouldn't" {
+  places = [(0.0, 0.0), (1.0, 0.0), (1.0, 0.85), (0.0, 0.85), (0.0, 5.0)]
+  expect overlaps_along(places, arcs: [Pair { left: 0, right: 4 }]) == ["1, 4"]
+}
+
+test "letters whose outlines touch" {
+  expect overlaps_along([(0.0, 0.0), (1.0, 0.0), (1.0, 0.81), (0.0, 0.81)]) == ["1-4"]
 }
 
 test "letters that touch" {

@@ -4,7 +4,9 @@ import vectors { Vec2, vec2 }
 // A place in the picture, in pixels.
 pub type Spot = Vec2<F64>
 
-pub data Letter { name: Text, at: Spot, tooltip: Text }
+// The radius takes in the letter's outline.
+pub data Letter { name: Text, at: Spot, radius: F64, tooltip: Text }
+
 pub data Line { from: Spot, to: Spot }
 pub data Disc { center: Spot, radius: F64 }
 pub data Curve { from: Spot, control: Spot, to: Spot }
@@ -15,20 +17,32 @@ pub data Picture {
   rungs: List<Line>,
   arcs: List<Curve>,
   loops: List<Disc>,  // These are the tints.
+  halos: List<Disc>,  // These mark overlaps.
+  caption: List<Text>,
+  backbone_width: F64,
+  rung_width: F64,
 }
 
 pub fn view(text: Str) -> Picture {
   [backbone] = elements(text, "backbone") else panic("there isn't just one backbone")
+  outline = stroke_width(text, ".letter circle")
+  ring = stroke_width(text, ".interlocked circle")
   Picture {
     letters: elements(text, "letter ").map(element => Letter {
       name: between(between(element, "<text", "/text>"), ">", "<"),
       at: spot(between(element, "translate(", ")")),
+      radius: number(attribute(element, "r"))
+        + if element.contains(" interlocked") { ring / 2.0 } else { outline / 2.0 },
       tooltip: between(element, "<title>", "<"),
     }),
     backbone: attribute(backbone, "points").words().map(point => spot(point)),
     rungs: elements(text, "rung").map(element => line(element)),
     arcs: elements(text, "arc").map(element => curve(element)),
     loops: ["hairpin", "bulge", "interior", "branching"].flat_map(kind => discs(text, kind)),
+    halos: discs(text, "overlap"),
+    caption: elements(text, "caption").map(element => between(element, "\">", "<")),
+    backbone_width: stroke_width(text, ".backbone"),
+    rung_width: stroke_width(text, ".rung"),
   }
 }
 
@@ -43,6 +57,10 @@ pub fn elements(text: Str, class: Str) -> List<Str> {
 pub fn attribute(element: Str, name: Str) -> Text { between(element, " {name}=\"", "\"") }
 
 fn number(text: Str) -> F64 { text.to_float() else panic("{text} isn't a number") }
+
+fn stroke_width(text: Str, selector: Str) -> F64 {
+  number(between(between(text, "{selector} \{", "}"), "stroke-width: ", ";"))
+}
 
 fn spot(text: Str) -> Spot {
   (x, some(y)) = text.cut(',') else panic("{text} isn't a point")
