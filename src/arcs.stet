@@ -35,8 +35,16 @@ pub fn Arc.point_at(self, fraction: F64) -> Vec {
   @from.mix(@control, fraction).mix(@control.mix(@to, fraction), fraction)
 }
 
+// Returns the places where the arc turns back, across or down. With its ends, they bound it.
+pub fn Arc.turning_points(self) -> List<Vec> {
+  fractions = (@from - @control).over(@from - @control * 2.0 + @to)
+  [fractions.x, fractions.y]
+    .filter(fraction => 0.0 < fraction < 1.0)
+    .map(fraction => @point_at(fraction))
+}
+
 // Returns places that are spread along the arc, without its ends.
-pub fn Arc.samples(self) -> List<Vec> {
+fn Arc.samples(self) -> List<Vec> {
   List.filled_by(probes, index => @point_at(F64(index + 1) / F64(probes + 1)))
 }
 

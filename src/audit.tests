@@ -36,6 +36,44 @@ pub fn check(picture: Picture, stderr: Str, sample: Strand) {
 
   expect keeps_branch_order(picture, rungs)
   check_overlaps(picture, stderr, touching.contacts(picture, stops, rungs, rounding))
+  check_frame(picture)
+}
+
+// The whole drawing is inside the frame and above the caption, which is inside the frame too. The
+// viewer chooses the font, so a character is taken to be a little over half as wide as it's tall.
+pub fn check_frame(picture: Picture) {
+  Line { from: corner, to: far_corner } = picture.frame
+  var bottom = far_corner.y
+  for row in reverse picture.title + picture.caption {
+    width = 0.56 * row.font_size * F64(row.text.char_count())
+    expect corner.x < row.start.x and row.start.x + width < far_corner.x
+    expect row.start.y + 0.25 * row.font_size < bottom
+    bottom = row.start.y - 0.75 * row.font_size
+  }
+
+  points = picture.backbone + picture.arcs.flat_map(arc => points_on(arc))
+  discs = picture.loops
+    + picture.halos
+    + picture.letters.map(letter => Disc { center: letter.at, radius: letter.radius })
+    + points.map(center => Disc { center, radius: 1.0 })
+    + picture.numbers.map(number => Disc {
+      center: number.center,
+      radius: max(5.5, 3.1 * F64(number.text.char_count())),
+    })
+
+  for Disc { center, radius } in discs {
+    expect corner.x < center.x - radius and center.x + radius < far_corner.x
+    expect corner.y < center.y - radius and center.y + radius < bottom
+  }
+}
+
+// An arc that's n pixels long strays about n / count² from the nearest of these.
+fn points_on(arc: viewer.Curve) -> List<Spot> {
+  count = (arc.to - arc.from).length().sqrt().to_int_clamped(2, 1 << 20)
+  List.filled_by(count + 1, index => {
+    t = F64(index) / F64(count)
+    arc.from * (1.0 - t).powi(2) + arc.control * (2.0 * t * (1.0 - t)) + arc.to * t.powi(2)
+  })
 }
 
 fn check_overlaps(picture: Picture, stderr: Str, contacts: [touching.Contact]) {
@@ -54,8 +92,8 @@ fn check_overlaps(picture: Picture, stderr: Str, contacts: [touching.Contact]) {
   // The picture marks the same letters, and lists the same places until it runs out of rows.
   expect picture.halos.map(halo => halo.center) == reported.map(at => picture.letters[at].at)
   whole = reports.map(report => "Overlap remains at {report}").join(" ")
-  first = picture.caption.find_where(row => row.starts_with("Overlap")) else picture.caption.size
-  rows = picture.caption[first..]
+  caption = picture.caption.map(row => row.text)
+  rows = caption[caption.find_where(row => row.starts_with("Overlap")) else caption.size..]
   if rows.size <= 12 {
     expect rows.join(" ") == whole
   } else {

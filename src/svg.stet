@@ -53,7 +53,7 @@ fn coordinates(at: Vec) -> Text { "{pixels(at.x)},{pixels(at.y)}" }
 
 fn bounds_of(picture: Drawing) -> Bounds {
   places = picture.layout.backbone.map(point => point.at)
-    + picture.arcs.flat_map(arc => arc.samples())
+    + picture.arcs.flat_map(arc => arc.turning_points() + [arc.from, arc.to])
     + picture.labels.flat_map(label => [
       label.center - label.half_size,
       label.center + label.half_size,

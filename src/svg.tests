@@ -1,4 +1,7 @@
 // These tests read the finished SVG, and compare it with the strand.
+import math { tau }
+import ./audit
+import ./layout
 import ./nesting
 import ./samples
 import ./strand { Pair }
@@ -121,4 +124,19 @@ test "a long list of overlaps is cut short, and all of them are still marked" {
 
   runs = picture.overlaps.flat_map(overlap => overlap.runs)
   expect elements(text, "overlap").size == runs.sum(run => run.last - run.first + 1)
+}
+
+test "a title is inside the frame, however long its words are" (words: List<u8>) {
+  title = words.map(size => "n".repeat(size)).join(" ")
+  audit.check_frame(viewer.view(render(drawing.draw(samples.from_brackets("(..)")), title)))
+}
+
+// Such an arc runs along a stem of 40,000 pairs, which would be slow to draw here.
+test "a very long arc is inside the frame, whichever way it runs" {
+  var picture = drawing.draw(samples.from_brackets("([)]"))
+  edit arc = picture.arcs[0]
+  along = layout.direction(tau * F64(each(0..24)) / 24.0) * 40_000.0
+  arc.to = arc.from + along
+  arc.control = arc.from + along * 0.5 + along.perpendicular() * 0.55
+  audit.check_frame(viewer.view(render(picture)))
 }

@@ -11,14 +11,23 @@ pub data Line { from: Spot, to: Spot }
 pub data Disc { center: Spot, radius: F64 }
 pub data Curve { from: Spot, control: Spot, to: Spot }
 
+// The tick begins at the edge of the letter that's meant.
+pub data Number { text: Text, center: Spot, tick: Line }
+
+// A row of the caption or the title, which begins at the left end of its baseline.
+pub data Row { text: Text, start: Spot, font_size: F64 }
+
 pub data Picture {
+  frame: Line,  // This runs from the top left corner to the bottom right.
   letters: List<Letter>,
   backbone: List<Spot>,
   rungs: List<Line>,
   arcs: List<Curve>,
   loops: List<Disc>,  // These are the tints.
   halos: List<Disc>,  // These mark overlaps.
-  caption: List<Text>,
+  numbers: List<Number>,
+  title: List<Row>,
+  caption: List<Row>,
   backbone_width: F64,
   rung_width: F64,
 }
@@ -27,7 +36,10 @@ pub fn view(text: Str) -> Picture {
   [backbone] = elements(text, "backbone") else panic("there isn't just one backbone")
   outline = stroke_width(text, ".letter circle")
   ring = stroke_width(text, ".interlocked circle")
+  ticks = elements(text, "tick")
+  labels = elements(text, "number")
   Picture {
+    frame: frame(text.lines()[0]),
     letters: elements(text, "letter ").map(element => Letter {
       name: between(between(element, "<text", "/text>"), ">", "<"),
       at: spot(between(element, "translate(", ")")),
@@ -40,7 +52,13 @@ pub fn view(text: Str) -> Picture {
     arcs: elements(text, "arc").map(element => curve(element)),
     loops: ["hairpin", "bulge", "interior", "branching"].flat_map(kind => discs(text, kind)),
     halos: discs(text, "overlap"),
-    caption: elements(text, "caption").map(element => between(element, "\">", "<")),
+    numbers: List.filled_by(labels.size, index => Number {
+      text: between(labels[index], ">", "<"),
+      center: spot_in(labels[index], "x", "y"),
+      tick: line(ticks[index]),
+    }),
+    title: rows(text, "title"),
+    caption: rows(text, "caption"),
     backbone_width: stroke_width(text, ".backbone"),
     rung_width: stroke_width(text, ".rung"),
   }
@@ -58,8 +76,27 @@ pub fn attribute(element: Str, name: Str) -> Text { between(element, " {name}=\"
 
 fn number(text: Str) -> F64 { text.to_float() else panic("{text} isn't a number") }
 
-fn stroke_width(text: Str, selector: Str) -> F64 {
-  number(between(between(text, "{selector} \{", "}"), "stroke-width: ", ";"))
+fn styled(text: Str, selector: Str, property: Str) -> F64 {
+  number(between(between(text, "{selector} \{", "}"), "{property}: ", ";").trim_suffix("px"))
+}
+
+fn stroke_width(text: Str, selector: Str) -> F64 { styled(text, selector, "stroke-width") }
+
+fn frame(element: Str) -> Line {
+  [x, y, width, height] = attribute(element, "viewBox").words().map(word => number(word))
+    else panic("{element} has no frame")
+  Line { from: vec2(x, y), to: vec2(x + width, y + height) }
+}
+
+fn rows(text: Str, class: Str) -> List<Row> {
+  transform = between(text, "<g transform=\"", "\"")
+  origin = spot(between(transform, "translate(", ")"))
+  zoom = number(between(transform, "scale(", ")"))
+  elements(text, class).map(element => Row {
+    text: between(element, "\">", "<"),
+    start: origin + spot_in(element, "x", "y") * zoom,
+    font_size: styled(text, ".{class}", "font-size") * zoom,
+  })
 }
 
 fn spot(text: Str) -> Spot {
