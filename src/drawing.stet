@@ -40,6 +40,12 @@ pub fn draw(strand: Strand, max_growth: Growth? = none) -> Drawing {
     }
   }
 
+  // The stems and loops fill the strand, and the stems hold just the rungs.
+  claim structure.is_tree(result.loops, strand.size())
+  claim every pair: Pair {
+    result.rungs.has(pair) == any ring in result.loops { ring.has_rung(pair.left, pair.right) }
+  }
+
   split = nesting.split(strand)
   loops = structure.find_loops(strand.size(), split.nested)
   best = arrange(loops, split, max_growth)

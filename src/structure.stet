@@ -1,5 +1,8 @@
 // Breaks a nested set of pairs into a tree of loops that are joined by stems.
+import ./nesting
 import ./strand { Pair }
+
+part proofs/structure
 
 pub table Kind | title: Str {
   exterior     | "exterior loop"
@@ -32,15 +35,97 @@ pub fn Loop.kind(self) -> Kind {
   }
 }
 
-// The exterior loop comes first, and each loop comes before its branches. The pairs have to nest.
-pub fn find_loops(strand_size: Size, nested: [Pair]) -> List<Loop> {
-  var closes_at = List<Size?>.filled(strand_size, none)
-  for pair in nested { closes_at[pair.left] = pair.right }
+// The first letter after the loop's stem, or after the branch that comes before this gap.
+pub spec fn gap_start(loops: [Loop], ring: Loop, gap: Int) -> Int {
+  if 0 < gap <= ring.branches.size and ring.branches[gap - 1] < loops.size {
+    loops[ring.branches[gap - 1]].to + loops[ring.branches[gap - 1]].rungs
+  } else {
+    ring.from
+  }
+}
 
+// The loop's gaps and branches fill `from..to` in turn. No letter is skipped, or used twice.
+pub spec fn is_tiled(loops: [Loop], ring: Loop) -> Bool {
+  ring.gaps.size == ring.branches.size + 1
+    and gap_start(loops, ring, ring.branches.size) + ring.gaps[ring.branches.size] == ring.to
+    and every gap, branch in ring.branches {
+      branch < loops.size
+        and loops[branch].rungs > 0
+        and gap_start(loops, ring, gap) + ring.gaps[gap] == loops[branch].from - loops[branch].rungs
+    }
+}
+
+// The exterior loop comes first and holds the whole strand, and each loop comes before its
+// branches.
+pub spec fn is_tree(loops: [Loop], strand_size: Int) -> Bool {
+  loops.size > 0
+    and loops[0].from == 0
+    and loops[0].to == strand_size
+    and loops[0].rungs == 0
+    and every index, ring in loops {
+      ring.rungs <= ring.from <= ring.to
+        and is_tiled(loops, ring)
+        and every branch in ring.branches { index < branch }
+    }
+}
+
+// Whether the letters at `left` and `right` face each other across the loop's stem.
+pub spec fn Loop.has_rung(self, left: Int, right: Int) -> Bool {
+  @from - @rungs <= left < @from and left + right == @from + @to - 1
+}
+
+pub fn find_loops(strand_size: Size, nested: [Pair]) -> List<Loop> {
+  proved require nesting.nests(nested), every pair in nested { pair.right < strand_size }
+  claim is_tree(result, strand_size)
+
+  // The stems hold just the nested pairs.
+  claim every pair: Pair {
+    nested.has(pair) == any ring in result { ring.has_rung(pair.left, pair.right) }
+  }
+
+  // A stem goes on for as long as its pairs stack.
+  claim every ring in result[1..] {
+    every pair in nested { pair.left != ring.from or pair.right != ring.to - 1 }
+  }
+
+  closes_at = closing_positions(strand_size, nested)
   var loops: List<Loop> = [Loop { from: 0, to: strand_size, rungs: 0 }], index = 0
   while index < loops.size {
+    invariant is_started(closes_at, loops) and index <= loops.size
+    invariant every i in 0..index { is_tiled(loops, loops[i]) }
+    invariant every i in index..loops.size {
+      loops[i].gaps.is_empty() and loops[i].branches.is_empty()
+    }
+
+    invariant every left, closing in closes_at {
+      if closing is some(right) {
+        any i in 0..loops.size {
+          loops[i].has_rung(left, right) or (i >= index and loops[i].from <= left < loops[i].to)
+        }
+      }
+    }
+
     var at = loops[index].from, unpaired = 0
     while at < loops[index].to {
+      invariant is_started(closes_at, loops) and index < loops.size
+      invariant every i in 0..index { is_tiled(loops, loops[i]) }
+      invariant every i in index + 1..loops.size {
+        loops[i].gaps.is_empty() and loops[i].branches.is_empty()
+      }
+
+      invariant loops[index].gaps.size == loops[index].branches.size
+      invariant branches_fit(loops, loops[index])
+      invariant every left, closing in closes_at {
+        if closing is some(right) {
+          at <= left < loops[index].to or any i in 0..loops.size {
+            loops[i].has_rung(left, right) or (i > index and loops[i].from <= left < loops[i].to)
+          }
+        }
+      }
+
+      invariant unpaired >= 0 and loops[index].from <= at <= loops[index].to
+      invariant at == gap_start(loops, loops[index], loops[index].branches.size) + unpaired
+
       if closes_at[at] is some(right) {
         loops.push(follow_stem(closes_at, at, right))
         loops[index].branches.push(loops.size - 1)
@@ -58,9 +143,49 @@ pub fn find_loops(strand_size: Size, nested: [Pair]) -> List<Loop> {
   loops
 }
 
+// For each position that opens a pair, returns the position that closes it.
+fn closing_positions(strand_size: Size, nested: [Pair]) -> List<Size?> {
+  proved require nesting.nests(nested), every pair in nested { pair.right < strand_size }
+  claim result.size == strand_size and is_nested(result)
+  claim every pair: Pair {
+    nested.has(pair) == (pair.left < strand_size and result[pair.left] == pair.right)
+  }
+
+  var closes_at = List<Size?>.filled(strand_size, none)
+  for index, pair in nested {
+    invariant closes_at.size == strand_size
+    invariant every done in nested[..index] { closes_at[done.left] == done.right }
+    invariant every left, closing in closes_at {
+      if closing is some(right) {
+        any done in nested { done.left == left and done.right == right }
+      }
+    }
+
+    closes_at[pair.left] = pair.right
+  }
+
+  closes_at
+}
+
 // Returns the loop at the end of the stem whose outermost pair is `left` and `right`.
 fn follow_stem(closes_at: [Size?], left: Size, right: Size) -> Loop {
+  proved require is_nested(closes_at), left < closes_at.size, closes_at[left] == right
+  claim result.rungs > 0
+    and result.from == left + result.rungs
+    and result.to + result.rungs == right + 1
+  claim result.from <= result.to and result.branches.is_empty() and result.gaps.is_empty()
+  claim every at in left..result.from { closes_at[at] == left + right - at }
+  claim closes_at[result.from] != result.to - 1
+  claim is_closed(closes_at, result.from, result.to)
+  claim every at in result.to..=right { closes_at[at] is none }
+
   var rungs = 1
-  while closes_at[left + rungs] == right - rungs { rungs += 1 }
+  while closes_at[left + rungs] == right - rungs {
+    invariant rungs >= 1 and left + rungs <= right + 1 - rungs
+    invariant every at in left..left + rungs { closes_at[at] == left + right - at }
+
+    rungs += 1
+  }
+
   Loop { from: left + rungs, to: right + 1 - rungs, rungs }
 }

@@ -1,0 +1,45 @@
+// Why the loops fill the strand.
+part of structure
+
+// The pairs in a table of closing positions lie on the strand, and don't cross.
+spec fn is_nested(closes_at: [Size?]) -> Bool {
+  every left, closing in closes_at {
+    if closing is some(right) {
+      left < right < closes_at.size
+        and closes_at[right] is none
+        and is_closed(closes_at, left + 1, right)
+    }
+  }
+}
+
+// Each pair that opens in `from..to` closes there too.
+spec fn is_closed(closes_at: [Size?], from: Int, to: Int) -> Bool {
+  every left, closing in closes_at {
+    if closing is some(right) and from <= left < to { right < to }
+  }
+}
+
+spec fn branches_fit(loops: [Loop], ring: Loop) -> Bool {
+  ring.gaps.size >= ring.branches.size and every gap, branch in ring.branches {
+    branch < loops.size
+      and loops[branch].rungs > 0
+      and gap_start(loops, ring, gap) + ring.gaps[gap] == loops[branch].from - loops[branch].rungs
+  }
+}
+
+// What's true of every loop that has been found, even before its branches are.
+spec fn is_started(closes_at: [Size?], loops: [Loop]) -> Bool {
+  loops.size > 0
+    and loops[0].from == 0
+    and loops[0].to == closes_at.size
+    and loops[0].rungs == 0
+    and every index, ring in loops {
+      ring.rungs <= ring.from <= ring.to <= closes_at.size
+        and is_closed(closes_at, ring.from, ring.to)
+        and (index == 0 or (ring.from < closes_at.size and closes_at[ring.from] != ring.to - 1))
+        and (every left in ring.from - ring.rungs..ring.from {
+          closes_at[left] == ring.from + ring.to - 1 - left
+        })
+        and every branch in ring.branches { index < branch }
+    }
+}
