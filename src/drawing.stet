@@ -41,10 +41,13 @@ pub fn draw(strand: Strand, max_growth: Growth? = none) -> Drawing {
   }
 
   // The stems and loops fill the strand, and the stems hold just the rungs.
-  claim structure.is_tree(result.loops, strand.size())
+  claim structure.is_tree(result.loops) and result.loops[0].to == strand.size()
   claim every pair: Pair {
     result.rungs.has(pair) == any ring in result.loops { ring.has_rung(pair.left, pair.right) }
   }
+
+  // The backbone passes each letter once, in strand order, and that's where the letter is drawn.
+  claim result.layout.shows(strand.size())
 
   split = nesting.split(strand)
   loops = structure.find_loops(strand.size(), split.nested)
@@ -62,6 +65,8 @@ pub fn draw(strand: Strand, max_growth: Growth? = none) -> Drawing {
 
 // Keeps the natural shapes unless untangling leaves fewer letters in overlaps.
 fn arrange(loops: [Loop], split: Split, max_growth: Growth?) -> Attempt {
+  claim if structure.is_tree(loops) { result.layout.shows(loops[0].to) }
+
   natural = loops.map(ring => shape.natural(ring))
   plain = attempt(loops, natural, split)
   growth = max_growth else return plain

@@ -4,6 +4,8 @@ import vectors { Vec2, vec2 }
 import ./shape { Shape, chord_angle, rung_distance, rung_length }
 import ./structure { Loop }
 
+part proofs/layout
+
 pub type Vec = Vec2<F64>
 
 pub const letter_radius = 0.4
@@ -26,11 +28,30 @@ pub data Layout {
   circles: List<Circle>,
 }
 
+// The backbone passes each of the strand's letters once, in order, and each letter is put there.
+pub spec fn Layout.shows(self, strand_size: Int) -> Bool {
+  stops = @backbone.filter(point => point.is_letter)
+  stops.size == strand_size and @letters.size == strand_size and every position, stop in stops {
+    stop.letter == position and identical(@letters[position], stop.at)
+  }
+}
+
+// The points meet the letters in `from..to` in turn, and each bend names the letter before it.
+pub spec fn passes(points: [Point], from: Int, to: Int) -> Bool {
+  last = points.last() else return from == to
+  last.letter == to - 1
+    and passes(points[..points.size - 1], from, if last.is_letter { to - 1 } else { to })
+}
+
 // A loop that's being traced, and the next of its gaps.
 data Visit { index: Size, frame: Frame, gap: Size = 0 }
 
 // The strand runs clockwise from its ends, which are at the bottom.
 pub fn place(loops: [Loop], shapes: [Shape]) -> Layout {
+  claim if structure.is_tree(loops) {
+    result.shows(loops[0].to) and passes(result.backbone, 0, loops[0].to)
+  }
+
   // If the exterior loop has just one stem, that stands upright.
   tilt = if shapes[0].headings is [only] { pi - only } else { 0.0 }
   upright = Frame { origin: Vec2.zero(), axis: vec2(0.0, -1.0).rotate(direction(tilt)) }
@@ -51,8 +72,17 @@ pub fn place(loops: [Loop], shapes: [Shape]) -> Layout {
 
 // Returns the backbone of a loop's stem and all that it leads to, in strand order.
 pub fn trace(loops: [Loop], shapes: [Shape], root: Size, root_frame: Frame) -> List<Point> {
+  claim if structure.is_tree(loops) and root < loops.size {
+    passes(result, loops[root].from - loops[root].rungs, loops[root].to + loops[root].rungs)
+  }
+
   var points = List<Point>(), path: List<Visit> = [Visit { index: root, frame: root_frame }]
   while path.pop() is some(visit) {
+    invariant if structure.is_tree(loops) and root < loops.size {
+      descends(loops, root, path)
+        and passes(points, loops[root].from - loops[root].rungs, next_letter(loops, root, path))
+    }
+
     Visit { index, frame, gap } = visit
     ring = loops[index]
     circle = circle_of(ring, shapes[index], frame)
@@ -91,6 +121,11 @@ type Rail = outward | back
 
 // Adds one side of the loop's stem.
 fn add_rail(edit points: List<Point>, ring: Loop, frame: Frame, rail: Rail) {
+  claim every from: Size {
+    first = if rail is :outward { ring.from - ring.rungs } else { ring.to }
+    if passes(old points, from, first) { passes(points, from, first + ring.rungs) }
+  }
+
   across = frame.axis.perpendicular() * (rung_length / 2.0)
   (first, start, along) = match rail {
     :outward => (ring.start(), frame.origin - across, frame.axis)
@@ -108,6 +143,10 @@ fn add_rail(edit points: List<Point>, ring: Loop, frame: Frame, rail: Rail) {
   }
 
   for rung in 0..ring.rungs {
+    invariant every from: Size {
+      if passes(old points, from, first) { passes(points, from, first + rung) }
+    }
+
     points.push(Point { at: start + along * F64(rung), letter: first + rung, is_letter: true })
   }
 }
@@ -122,6 +161,11 @@ fn add_gap(
   circle: Circle,
   frame: Frame,
 ) {
+  claim gap < ring.gaps.size
+  claim every from: Size {
+    if passes(old points, from, first) { passes(points, from, first + ring.gaps[gap]) }
+  }
+
   half_rung = chord_angle(rung_length, circle.radius) / 2.0
   var start = half_rung + if gap == 0 { 0.0 } else { headings[gap - 1] }
   end = (headings.get(gap) else tau) - half_rung
@@ -134,9 +178,13 @@ fn add_gap(
   if is_head or is_tail { spacing = min(spacing, chord_angle(1.0, circle.radius)) }
   if is_head { start = end - spacing * F64(count + 1) }
 
-  pieces = (spacing / chord_angle(max_link, circle.radius)).ceil().to_int()
-    else panic("a loop's radius is finite")
+  pieces = (spacing / chord_angle(max_link, circle.radius)).ceil().to_int(1)
+    else panic("a loop is finite, and has room between its stems")
   for piece in 1..(count + 1) * pieces {
+    invariant every from: Size {
+      if passes(old points, from, first) { passes(points, from, first + (piece - 1) / pieces) }
+    }
+
     outward = -frame.axis.rotate(direction(start + spacing * F64(piece) / F64(pieces)))
     at = circle.center + outward * circle.radius
     points.push(Point { at, letter: first + piece / pieces - 1, is_letter: piece % pieces == 0 })

@@ -55,18 +55,14 @@ pub spec fn is_tiled(loops: [Loop], ring: Loop) -> Bool {
     }
 }
 
-// The exterior loop comes first and holds the whole strand, and each loop comes before its
+// The exterior loop comes first, and each loop comes before its
 // branches.
-pub spec fn is_tree(loops: [Loop], strand_size: Int) -> Bool {
-  loops.size > 0
-    and loops[0].from == 0
-    and loops[0].to == strand_size
-    and loops[0].rungs == 0
-    and every index, ring in loops {
-      ring.rungs <= ring.from <= ring.to
-        and is_tiled(loops, ring)
-        and every branch in ring.branches { index < branch }
-    }
+pub spec fn is_tree(loops: [Loop]) -> Bool {
+  loops.size > 0 and loops[0].from == 0 and loops[0].rungs == 0 and every index, ring in loops {
+    ring.rungs <= ring.from <= ring.to
+      and is_tiled(loops, ring)
+      and every branch in ring.branches { index < branch }
+  }
 }
 
 // Whether the letters at `left` and `right` face each other across the loop's stem.
@@ -76,7 +72,7 @@ pub spec fn Loop.has_rung(self, left: Int, right: Int) -> Bool {
 
 pub fn find_loops(strand_size: Size, nested: [Pair]) -> List<Loop> {
   proved require nesting.nests(nested), every pair in nested { pair.right < strand_size }
-  claim is_tree(result, strand_size)
+  claim is_tree(result) and result[0].to == strand_size
 
   // The stems hold just the nested pairs.
   claim every pair: Pair {
