@@ -32,11 +32,13 @@ pub fn draw(strand: Strand, max_growth: Growth? = none) -> Drawing {
 
   claim every arc in result.arcs { not result.rungs.has(arc.pair) }
 
-  // The rungs don't cross, and no larger set of the strand's pairs could be rungs.
+  // The rungs don't cross, and no larger set of the strand's pairs could be rungs. A tie goes to
+  // the pairs that open first.
   claim nesting.nests(result.rungs)
   claim every rival: [Pair] {
     if nesting.nests(rival) and every pair in rival { strand.has(pair) } {
-      rival.size <= result.rungs.size
+      rival.size < result.rungs.size
+        or (rival.size == result.rungs.size and not nesting.opens_earlier(rival, result.rungs))
     }
   }
 

@@ -21,7 +21,13 @@ pub spec fn nests(pairs: [Pair]) -> Bool {
   }
 }
 
-// Where several sets are as large, this prefers the pairs that open first.
+// The rival has a pair that `chosen` lacks, and has given up none of those that open before it.
+pub spec fn opens_earlier(rival: [Pair], chosen: [Pair]) -> Bool {
+  any extra in rival {
+    not chosen.has(extra) and every pair in chosen { pair.left >= extra.left or rival.has(pair) }
+  }
+}
+
 pub fn split(strand: Strand) -> Split {
   // Each of the strand's pairs is in just one of the lists, and they have no other pairs.
   claim every pair: Pair {
@@ -38,8 +44,18 @@ pub fn split(strand: Strand) -> Split {
     }
   }
 
+  // Where several sets are as large, the pairs that open first are kept.
+  claim every rival: [Pair] {
+    if nests(rival)
+        and (every pair in rival { strand.has(pair) })
+        and rival.size == result.nested.size {
+      not opens_earlier(rival, result.nested)
+    }
+  }
+
   nested = largest_nested(strand)
   proof none_beats_most(strand)
+  proof none_opens_earlier(strand, nested)
 
   chosen = Set.of(nested)
   Split { nested, interlocked: strand.pairs().filter(pair => not chosen.has(pair)) }
@@ -50,6 +66,9 @@ fn largest_nested(strand: Strand) -> List<Pair> {
   claim every pair in result { strand.has(pair) }
   claim nests(result)
   claim result.size == most(strand, 0, strand.size())
+  claim every pair: Pair {
+    if prefers(strand, 0, strand.size(), pair) { result.has(pair) }
+  }
 
   inside = count_inside_pairs(strand)
   var nested = outermost(strand, inside, 0, strand.size()), opened = 0
@@ -63,6 +82,14 @@ fn largest_nested(strand: Strand) -> List<Pair> {
     }
 
     invariant opened + worth(strand, nested[opened..]) == most(strand, 0, strand.size())
+    invariant every wanted: Pair {
+      if prefers(strand, 0, strand.size(), wanted) {
+        any i in 0..nested.size {
+          nested[i] == wanted
+            or (i >= opened and prefers(strand, nested[i].left + 1, nested[i].right, wanted))
+        }
+      }
+    }
 
     pair = nested[opened]
     inner = outermost(strand, inside, pair.left + 1, pair.right)
@@ -115,12 +142,20 @@ fn outermost(strand: Strand, inside: [Int], from: Size, to: Size) -> List<Pair> 
   claim every pair in result { strand.has(pair) and from <= pair.left and pair.right < to }
   claim is_side_by_side(result)
   claim worth(strand, result) == most(strand, from, to)
+  claim every wanted: Pair {
+    if prefers(strand, from, to, wanted) { leads_to(strand, result, wanted) }
+  }
 
   counts = count_suffixes(strand, inside, from, to)
   var pairs = List<Pair>(), at = from
   while at < to {
     invariant every pair in pairs { strand.has(pair) and from <= pair.left and pair.right < at }
     invariant worth(strand, pairs) + most(strand, at, to) == most(strand, from, to)
+    invariant every wanted: Pair {
+      if prefers(strand, from, to, wanted) {
+        leads_to(strand, pairs, wanted) or prefers(strand, at, to, wanted)
+      }
+    }
 
     if strand.partners[at] is some(right)
         and at < right < to

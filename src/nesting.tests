@@ -9,6 +9,14 @@ fn most_by_trying_all(pairs: [Pair]) -> Int {
   max(most_by_trying_all(rest), 1 + most_by_trying_all(rest.filter(b => not crosses(first, b))))
 }
 
+// The same search, which keeps the first pair unless the set is larger without it.
+fn earliest_by_trying_all(pairs: [Pair]) -> List<Pair> {
+  first = pairs.first() else return []
+  kept = [first] + earliest_by_trying_all(pairs[1..].filter(b => not crosses(first, b)))
+  dropped = earliest_by_trying_all(pairs[1..])
+  if dropped.size > kept.size { dropped } else { kept }
+}
+
 fn interlocked_in(brackets: Str) -> List<(Int, Int)> {
   split(samples.from_brackets(brackets)).interlocked.map(pair => (pair.left, pair.right))
 }
@@ -35,4 +43,19 @@ test "no subset of the pairs nests and is larger" (seed: u64, size: u8, pair_cou
   expect nested.size == most_by_trying_all(strand.pairs())
   expect nested.all(a => not nested.any(b => crosses(a, b)))
   expect (nested + interlocked).sorted_by(pair => pair.left) == strand.pairs()
+}
+
+test "of the largest sets, the one whose pairs open earliest is chosen" (
+  seed: u64,
+  loose: u8,
+  pair_count: u8,
+) {
+  count = 2 + Int(pair_count) % 12
+  strand = samples.scrambled(2 * count + Int(loose) % 8, count, seed)
+  expect split(strand).nested.sorted_by(pair => pair.left) == earliest_by_trying_all(strand.pairs())
+}
+
+test "a tie is settled the same way inside a stem, and after one" {
+  expect interlocked_in("((.([)].))") == [(4, 6)]
+  expect interlocked_in("(.)([)]([)]") == [(4, 6), (8, 10)]
 }

@@ -1,5 +1,5 @@
 // Why the nested set is as large as possible. The search reaches `most`, and no nested set beats
-// it.
+// it. It keeps all that `prefers` does, which settles a tie.
 part of nesting
 
 // The most pairs that can nest in `from..to`. The first position is either left out, or its pair
@@ -75,6 +75,88 @@ proof fn none_beats_most(strand: Strand) {
   } by {
     if nests(rival) and (every pair in rival { strand.has(pair) }) {
       most_bounds(strand, rival, 0, strand.partners.size)
+    }
+  }
+}
+
+// Whether `wanted` is kept in `from..to`, if each pair in turn is kept whenever that costs nothing.
+spec fn prefers(strand: Strand, from: Int, to: Int, wanted: Pair) -> Bool {
+  decreases to - from
+
+  if not (0 <= from < to <= strand.partners.size) { return false }
+  if strand.partners[from] is some(right)
+      and from < right < to
+      and most(strand, from, to)
+        == 1 + most(strand, from + 1, right) + most(strand, right + 1, to) {
+    (wanted.left == from and wanted.right == right)
+      or prefers(strand, from + 1, right, wanted)
+      or prefers(strand, right + 1, to, wanted)
+  } else {
+    prefers(strand, from + 1, to, wanted)
+  }
+}
+
+// Whether `wanted` is one of these pairs, or is preferred inside one.
+spec fn leads_to(strand: Strand, pairs: [Pair], wanted: Pair) -> Bool {
+  any pair in pairs {
+    pair == wanted or prefers(strand, pair.left + 1, pair.right, wanted)
+  }
+}
+
+// A largest set that agrees with the preferred one up to `extra` can only have it if that does too.
+proof fn is_preferred(strand: Strand, rival: [Pair], extra: Pair, from: Int, to: Int) {
+  require nests(rival), every pair in rival { strand.has(pair) }
+  require 0 <= from <= extra.left, extra.right < to <= strand.partners.size, rival.has(extra)
+  require count_within(rival, from, to) == most(strand, from, to)
+  require every pair: Pair {
+    if prefers(strand, from, to, pair) and pair.left < extra.left { rival.has(pair) }
+  }
+
+  decreases to - from
+  claim prefers(strand, from, to, extra)
+
+  if rival.find_where(pair => pair.left == from and pair.right < to) is some(index) {
+    right = rival[index].right
+    count_divides(rival, from, right, to)
+    most_bounds(strand, rival, from + 1, right)
+    most_bounds(strand, rival, right + 1, to)
+    prove count_within(rival, from, to) == 1 + count_within(rival, from + 1, to)
+    if extra.left == from { return }
+    if extra.left < right {
+      is_preferred(strand, rival, extra, from + 1, right)
+    } else {
+      is_preferred(strand, rival, extra, right + 1, to)
+    }
+  } else {
+    most_bounds(strand, rival, from + 1, to)
+    if strand.partners[from] is some(right) and from < right < to {
+      prove not prefers(strand, from, to, Pair { left: from, right })
+    }
+
+    is_preferred(strand, rival, extra, from + 1, to)
+  }
+}
+
+proof fn none_opens_earlier(strand: Strand, chosen: [Pair]) {
+  require every pair: Pair {
+    if prefers(strand, 0, strand.partners.size, pair) { chosen.has(pair) }
+  }
+
+  claim every rival: [Pair] {
+    if nests(rival)
+        and (every pair in rival { strand.has(pair) })
+        and rival.size == most(strand, 0, strand.partners.size) {
+      not opens_earlier(rival, chosen)
+    }
+  } by {
+    if nests(rival)
+        and (every pair in rival { strand.has(pair) })
+        and rival.size == most(strand, 0, strand.partners.size) {
+      prove every extra in rival {
+        if every pair in chosen { pair.left >= extra.left or rival.has(pair) } { chosen.has(extra) }
+      } by {
+        is_preferred(strand, rival, extra, 0, strand.partners.size)
+      }
     }
   }
 }
