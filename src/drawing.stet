@@ -51,6 +51,10 @@ pub fn draw(strand: Strand, max_growth: Growth? = none) -> Drawing {
   // The backbone passes each letter once, in strand order, and that's where the letter is drawn.
   claim result.layout.shows(strand.size())
 
+  // The overlaps are those that are found in the layout that's drawn, and not in another attempt.
+  claim result.overlaps
+    == overlaps.find(result.layout, result.rungs, result.arcs.map(arc => arc.pair))
+
   split = nesting.split(strand)
   loops = structure.find_loops(strand.size(), split.nested)
   best = arrange(loops, split, max_growth)
@@ -68,21 +72,29 @@ pub fn draw(strand: Strand, max_growth: Growth? = none) -> Drawing {
 // Keeps the natural shapes unless untangling leaves fewer letters in overlaps.
 fn arrange(loops: [Loop], split: Split, max_growth: Growth?) -> Attempt {
   claim if structure.is_tree(loops) { result.layout.shows(loops[0].to) }
+  claim if natural_shapes(loops) returns shapes and attempt(loops, shapes, split) returns plain {
+    identical(result, plain)
+      or (max_growth is not none
+        and not plain.overlaps.is_empty()
+        and letters_in(result.overlaps) < letters_in(plain.overlaps))
+  }
 
-  natural = loops.map(ring => shape.natural(ring))
+  natural = natural_shapes(loops)
   plain = attempt(loops, natural, split)
   growth = max_growth else return plain
   if plain.overlaps.is_empty() { return plain }
 
   untangled = attempt(loops, untangle.untangle(loops, natural, growth), split)
-  if untangled.overlapping_letters() < plain.overlapping_letters() { untangled } else { plain }
+  if letters_in(untangled.overlaps) < letters_in(plain.overlaps) { untangled } else { plain }
 }
+
+fn natural_shapes(loops: [Loop]) -> List<Shape> { loops.map(ring => shape.natural(ring)) }
 
 fn attempt(loops: [Loop], shapes: [Shape], split: Split) -> Attempt {
   placed = layout.place(loops, shapes)
   Attempt { layout: placed, overlaps: overlaps.find(placed, split.nested, split.interlocked) }
 }
 
-fn Attempt.overlapping_letters(self) -> Int {
-  @overlaps.sum(overlap => overlap.runs.sum(run => run.last - run.first + 1))
+fn letters_in(found: [Overlap]) -> Int {
+  found.sum(overlap => overlap.runs.sum(run => run.last - run.first + 1))
 }
