@@ -37,6 +37,29 @@ pub fn check(picture: Picture, stderr: Str, sample: Strand) {
   expect keeps_branch_order(picture, rungs)
   check_overlaps(picture, stderr, touching.contacts(picture, stops, rungs, rounding))
   check_frame(picture)
+  check_numbers(picture)
+}
+
+// Each tick leaves the letter that its label names, and no label is repeated.
+fn check_numbers(picture: Picture) {
+  size = picture.letters.size
+  texts = picture.numbers.map(number => number.text)
+  expect texts[..2] == ["5′", "3′"] and Set.of(texts).size == texts.size
+
+  for number in picture.numbers {
+    position = match number.text {
+      "5′" => 1
+      "3′" => size
+      else => number.text.to_int() else panic("{number.text} isn't a number")
+    }
+
+    letter = picture.letters[position - 1]
+    expect letter.radius - 1.5 < (number.tick.from - letter.at).length() < letter.radius
+    expect (number.center - number.tick.to).length() < step
+    expect any due in max(position - 3, 1)..=min(position + 3, size) {
+      due == 1 or due == size or due % 10 == 0
+    }
+  }
 }
 
 // The whole drawing is inside the frame and above the caption, which is inside the frame too. The

@@ -55,6 +55,9 @@ pub fn draw(strand: Strand, max_growth: Growth? = none) -> Drawing {
   claim result.overlaps
     == overlaps.find(result.layout, result.rungs, result.arcs.map(arc => arc.pair))
 
+  claim result.labels.size >= 2
+  claim every label in result.labels[2..] { label.is_true_number(strand.size()) }
+
   split = nesting.split(strand)
   loops = structure.find_loops(strand.size(), split.nested)
   best = arrange(loops, split, max_growth)

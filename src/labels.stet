@@ -19,7 +19,23 @@ const turns_each_way = 12
 // Things that a label has to keep clear of, as discs.
 type Obstacles { discs: List<(Vec, F64)>, nearby: Grid }
 
+// The label gives its own letter's position, which is at most three from the first letter, the last
+// or a tenth one.
+pub spec fn Label.is_true_number(self, strand_size: Int) -> Bool {
+  position = @letter + 1
+  nearest_tenth = (position + 5) / 10 * 10
+  position <= strand_size
+    and @text == signed_decimal(position)
+    and (position <= 4 or position >= strand_size - 3 or (nearest_tenth - position).abs() <= 3)
+}
+
+// The labels of the two ends come first, and then the numbers.
 pub fn place(placed: Layout, rungs: [Pair]) -> List<Label> {
+  claim result.size >= 2
+  claim result[0].text == "5′" and result[0].letter == 0
+  claim result[1].text == "3′" and result[1].letter == placed.letters.size - 1
+  claim every label in result[2..] { label.is_true_number(placed.letters.size) }
+
   var obstacles = obstacles_of(placed, rungs), labels = List<Label>()
   forward = directions_of_travel(placed)
   last = placed.letters.size - 1

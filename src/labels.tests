@@ -31,3 +31,37 @@ test "each number is right, covers no letter or label, and is near the one befor
 
   expect previous >= letters.size - interval
 }
+
+// Lays the strand along a line, and winds its backbone around the `blocked` positions.
+fn numbers_along_line(size: Size, blocked: [Size]) -> List<Text> {
+  letters = List.filled_by(size, at => vec2(10.0 * F64(at), 0.0))
+  var backbone = List<layout.Point>()
+  for letter, at in letters {
+    backbone.push(layout.Point { at, letter, is_letter: true })
+    if not blocked.has(letter + 1) { continue }
+    for turn in 0..=24 {
+      around = at + layout.direction(pi * F64(turn) / 12.0) * 0.6
+      backbone.push(layout.Point { at: around, letter, is_letter: false })
+    }
+  }
+
+  place(Layout { backbone, letters, frames: [], circles: [] }, [])[2..].map(label => label.text)
+}
+
+test "a number with no room moves to the nearest letter that has some, at most three along" {
+  expect numbers_along_line(25, []) == ["1", "10", "20", "25"]
+  expect numbers_along_line(25, [10]) == ["1", "11", "20", "25"]
+  expect numbers_along_line(25, [10, 11]) == ["1", "9", "20", "25"]
+  expect numbers_along_line(25, [9, 10, 11]) == ["1", "12", "20", "25"]
+  expect numbers_along_line(25, [9, 10, 11, 12]) == ["1", "8", "20", "25"]
+  expect numbers_along_line(25, [8, 9, 10, 11, 12]) == ["1", "13", "20", "25"]
+  expect numbers_along_line(25, [8, 9, 10, 11, 12, 13]) == ["1", "7", "20", "25"]
+  expect numbers_along_line(25, [7, 8, 9, 10, 11, 12, 13]) == ["1", "20", "25"]
+}
+
+test "a number doesn't move off the strand, or onto a letter that's numbered" {
+  expect numbers_along_line(25, [1, 25]) == ["2", "10", "20", "24"]
+  expect numbers_along_line(25, [1, 2, 3, 4, 22, 23, 24, 25]) == ["10", "20"]
+  expect numbers_along_line(11, [11]) == ["1", "10", "9"]
+  expect numbers_along_line(11, [10]) == ["1", "11", "9"]
+}
