@@ -23,6 +23,7 @@ data Attempt { layout: Layout, overlaps: List<Overlap> }
 
 // Untangles the drawing if it needs that, unless `max_growth` is none.
 pub fn draw(strand: Strand, max_growth: Growth? = none) -> Drawing {
+  proved require strand.size() > 0
   claim result.strand == strand
 
   // Each of the strand's pairs is a rung or an arc, and nothing else is.

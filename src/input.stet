@@ -15,6 +15,8 @@ const letter_set = ascii_set_where(byte => byte.is_letter())
 const digit_set = ascii_set("0123456789")
 
 pub fn parse(text: Str) -> Input {
+  claim if succeeds { result.strand.size() > 0 }
+
   var title: Text? = none, letters = "", pair_lines = List<(Int, Str)>()
   for index, whole_line in text.trim_prefix("\u{feff}").lines() {
     line = index + 1

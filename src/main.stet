@@ -19,6 +19,10 @@ Options is cli.Cli {
   file as "FILE", out as "-o --out SVG", max_growth as "--max-growth N"
 }
 
+// The picture is the only thing that's written, and only once it's known not to replace the input.
+claim before io.save_or_print(_, _) { would_replace_input returned false }
+claim never uses files except [files.read, io.save_or_print]
+
 type Failure = invalid(input.InvalidInput) | read_failed(Text) | write_failed(Text) | same_file
 
 fn read_text(file: cli.File?) -> Text {

@@ -37,6 +37,14 @@ test "each failure has its exit code, and leaves the files alone" with scenarios
   })
 }
 
+test "the input isn't replaced under another spelling of its name" with scenarios {
+  with_tool(() => {
+    expect run_command(each("in -o ./in", "./in -o in", "--no-untangle --out in in"))
+      == CommandResult { exit_code: 2, stderr: "rnadraw: the picture would replace the input\n" }
+    expect read_file("in") == hairpin
+  })
+}
+
 test "whatever fails, the saved picture is the old one or the new one" with scenarios {
   with_tool(() => check_all_or_nothing("in -o old.svg"))
 }
