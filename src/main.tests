@@ -112,3 +112,14 @@ test "the picture of a curl keeps the rules" with scenarios {
 test "ink that touches only at a letter's outline is reported" with scenarios {
   audit_command(samples.scrambled(350, 175, 0), :off)
 }
+
+test "any letter is shown as it was written" with scenarios {
+  audit_command(input.parse("gGaNxZtTcC\n1-10 2-9 4-7 5-8").strand, :usual)
+}
+
+test "by default, loops may grow enough to untangle the crowded example" with scenarios {
+  with_tool(() => {
+    expect run_command("-o new.svg", input: crowded) == CommandResult {}
+    expect run_command("-o new.svg --max-growth 1", input: crowded).stderr.contains("overlap")
+  })
+}

@@ -54,6 +54,15 @@ expect_count 12096 'class="rung"' genome.svg
 expect_count 48 'class="arc"' genome.svg
 expect_count 0 'class="overlap"' genome.svg
 
+# The letters are written in order, and the rungs and arcs join just the pairs that were listed.
+sed -n 's|.*class="letter .*>\(.\)</text>.*|\1|p' genome.svg | tr -d '\n' > letters
+[ "$(cat letters)" = "$(head -n 1 genome.txt)" ]
+awk -F '"' 'NR == FNR { if (/class="letter /) { gsub(/[a-z()]/, "", $4); position[$4] = ++size }; next }
+/class="rung"/ { print position[$4 "," $6], position[$8 "," $10] }
+/class="arc"/ { split($4, path, " "); print position[path[2]], position[path[5]] }' genome.svg genome.svg |
+  sort > drawn
+tail -n +2 genome.txt | sort | cmp - drawn
+
 "$PROGRAM" genome.txt --no-untangle -o tangled.svg 2> err
 grep -q 'overlap remains at' err
 grep -q 'Overlap remains at' tangled.svg
