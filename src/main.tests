@@ -123,3 +123,13 @@ test "by default, loops may grow enough to untangle the crowded example" with sc
     expect run_command("-o new.svg --max-growth 1", input: crowded).stderr.contains("overlap")
   })
 }
+
+test "the default growth is 100" with scenarios {
+  with_tool(() => {
+    forks = samples.to_input(samples.from_brackets(samples.forks(5)))
+    usual = run_command("", input: forks)
+    expect usual.stderr == "" and usual == run_command("--max-growth 100", input: forks)
+    expect usual != run_command("--max-growth 4", input: forks)
+    expect run_command("--help").stdout.contains("(100 by default)")
+  })
+}

@@ -5,6 +5,11 @@ import ./strand { Pair, Strand }
 // Each bulge bends the stem the same way, until it runs into itself.
 pub const curl: Text = "((((....".repeat(6) + "))))".repeat(6)
 
+// Each stem ends in two more, with no letters between them.
+pub fn forks(depth: Int) -> Text {
+  if depth == 0 { "(((....)))" } else { "((({forks(depth - 1)}{forks(depth - 1)})))" }
+}
+
 // Matching brackets of any one kind pair up, so "([)]" has two pairs that cross.
 pub fn from_brackets(brackets: Str) -> Strand {
   var strand = Strand.new(letters(brackets.size))

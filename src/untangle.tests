@@ -1,6 +1,6 @@
 import math { tau }
 import ./drawing { Drawing }
-import ./samples
+import ./samples { forks }
 
 // Walks each loop's letters in strand order, and checks that they go around its center just once,
 // clockwise. It looks only at where the letters ended up.
@@ -27,10 +27,6 @@ fn keeps_order(picture: Drawing) -> Bool {
   }
 
   true
-}
-
-fn forks(depth: Int) -> Text {
-  if depth == 0 { "(((....)))" } else { "((({forks(depth - 1)}{forks(depth - 1)})))" }
 }
 
 test "a stem that curls into itself is opened out" {
