@@ -87,40 +87,12 @@ pub fn find_loops(strand_size: Size, nested: [Pair]) -> List<Loop> {
   closes_at = closing_positions(strand_size, nested)
   var loops: List<Loop> = [Loop { from: 0, to: strand_size, rungs: 0 }], index = 0
   while index < loops.size {
-    invariant is_started(closes_at, loops) and index <= loops.size
-    invariant every i in 0..index { is_tiled(loops, loops[i]) }
-    invariant every i in index..loops.size {
-      loops[i].gaps.is_empty() and loops[i].branches.is_empty()
-    }
-
-    invariant every left, closing in closes_at {
-      if closing is some(right) {
-        any i in 0..loops.size {
-          loops[i].has_rung(left, right) or (i >= index and loops[i].from <= left < loops[i].to)
-        }
-      }
-    }
+    invariant loses_no_pair(closes_at, loops, index, 0, 0)
 
     var at = loops[index].from, unpaired = 0
     while at < loops[index].to {
-      invariant is_started(closes_at, loops) and index < loops.size
-      invariant every i in 0..index { is_tiled(loops, loops[i]) }
-      invariant every i in index + 1..loops.size {
-        loops[i].gaps.is_empty() and loops[i].branches.is_empty()
-      }
-
-      invariant loops[index].gaps.size == loops[index].branches.size
-      invariant branches_fit(loops, loops[index])
-      invariant every left, closing in closes_at {
-        if closing is some(right) {
-          at <= left < loops[index].to or any i in 0..loops.size {
-            loops[i].has_rung(left, right) or (i > index and loops[i].from <= left < loops[i].to)
-          }
-        }
-      }
-
-      invariant unpaired >= 0 and loops[index].from <= at <= loops[index].to
-      invariant at == gap_start(loops, loops[index], loops[index].branches.size) + unpaired
+      invariant is_started(closes_at, loops) and is_filling(loops, index, at, unpaired)
+      invariant loses_no_pair(closes_at, loops, index + 1, at, loops[index].to)
 
       if closes_at[at] is some(right) {
         loops.push(follow_stem(closes_at, at, right))
@@ -148,9 +120,7 @@ fn closing_positions(strand_size: Size, nested: [Pair]) -> List<Size?> {
   }
 
   var closes_at = List<Size?>.filled(strand_size, none)
-  for index, pair in nested {
-    invariant closes_at.size == strand_size
-    invariant every done in nested[..index] { closes_at[done.left] == done.right }
+  for pair in nested {
     invariant every left, closing in closes_at {
       if closing is some(right) {
         any done in nested { done.left == left and done.right == right }
@@ -176,12 +146,7 @@ fn follow_stem(closes_at: [Size?], left: Size, right: Size) -> Loop {
   claim every at in result.to..=right { closes_at[at] is none }
 
   var rungs = 1
-  while closes_at[left + rungs] == right - rungs {
-    invariant rungs >= 1 and left + rungs <= right + 1 - rungs
-    invariant every at in left..left + rungs { closes_at[at] == left + right - at }
-
-    rungs += 1
-  }
+  while closes_at[left + rungs] == right - rungs { rungs += 1 }
 
   Loop { from: left + rungs, to: right + 1 - rungs, rungs }
 }

@@ -128,7 +128,6 @@ proof fn is_preferred(strand: Strand, rival: [Pair], extra: Pair, from: Int, to:
       is_preferred(strand, rival, extra, right + 1, to)
     }
   } else {
-    most_bounds(strand, rival, from + 1, to)
     if strand.partners[from] is some(right) and from < right < to {
       prove not prefers(strand, from, to, Pair { left: from, right })
     }

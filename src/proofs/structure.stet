@@ -43,3 +43,28 @@ spec fn is_started(closes_at: [Size?], loops: [Loop]) -> Bool {
         and every branch in ring.branches { index < branch }
     }
 }
+
+// The loops before `index` are done, that one is filled up to `at`, and the rest aren't begun.
+spec fn is_filling(loops: [Loop], index: Int, at: Int, unpaired: Int) -> Bool {
+  0 <= index < loops.size
+    and (every i in 0..index { is_tiled(loops, loops[i]) })
+    and (every i in index + 1..loops.size {
+      loops[i].gaps.is_empty() and loops[i].branches.is_empty()
+    })
+    and loops[index].gaps.size == loops[index].branches.size
+    and branches_fit(loops, loops[index])
+    and unpaired >= 0
+    and loops[index].from <= at <= loops[index].to
+    and at == gap_start(loops, loops[index], loops[index].branches.size) + unpaired
+}
+
+// Each pair is in a stem, or has yet to be met: in `from..to`, or in a loop from `waiting` on.
+spec fn loses_no_pair(closes_at: [Size?], loops: [Loop], waiting: Int, from: Int, to: Int) -> Bool {
+  every left, closing in closes_at {
+    if closing is some(right) {
+      from <= left < to or any i in 0..loops.size {
+        loops[i].has_rung(left, right) or (i >= waiting and loops[i].from <= left < loops[i].to)
+      }
+    }
+  }
+}
