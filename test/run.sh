@@ -27,6 +27,12 @@ code=0
 expect_count 1 'the picture would replace the input' err
 expect_count 1 '^GAC$' input.txt
 
+# So is the file that standard input comes from.
+code=0
+"$PROGRAM" -o input.txt < input.txt 2> err || code=$?
+expect_count 1 '^GAC$' input.txt
+[ "$code" = 2 ]
+
 # Each of 48 domains forks five times, and has an interlocked pair between its first and last hairpins.
 awk 'function fork(depth,  first, rung) {
   first = size + 1
