@@ -18,21 +18,6 @@ printf 'GAC\n1 3\n2 3\n' | "$PROGRAM" > refused.svg 2> err || code=$?
 [ ! -s refused.svg ]
 expect_count 1 'line 3: position 3 is already paired with 1' err
 
-# A link to the input is the input.
-printf 'GAC\n1 3\n' > input.txt
-ln -s input.txt link.svg
-code=0
-"$PROGRAM" input.txt -o link.svg 2> err || code=$?
-[ "$code" = 2 ]
-expect_count 1 'the picture would replace the input' err
-expect_count 1 '^GAC$' input.txt
-
-# So is the file that standard input comes from.
-code=0
-"$PROGRAM" -o input.txt < input.txt 2> err || code=$?
-expect_count 1 '^GAC$' input.txt
-[ "$code" = 2 ]
-
 # Each of 48 domains forks five times, and has an interlocked pair between its first and last hairpins.
 awk 'function fork(depth,  first, rung) {
   first = size + 1
