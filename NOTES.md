@@ -32,4 +32,6 @@
 - Pointing at a letter shows its position and its partner.
 - The caption names the first 40 interlocked pairs, and has at most 12 rows of overlaps. The rest are
   still drawn or marked, and standard error lists every overlap.
-- The picture never replaces the input file that was named.
+- `-o` refuses to replace the input file, whether that was named or redirected with `<`. It can't tell
+  where a pipe's text came from, so `cat strand.txt | rnadraw -o strand.txt` does replace it. Standard
+  input that's partly read already, or is opened with `<>`, counts as a pipe.

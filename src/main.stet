@@ -20,33 +20,41 @@ Options is cli.Cli {
 }
 
 // The picture is the only thing that's written, and only once it's known not to replace the input.
-claim before io.save_or_print(_, _) { would_replace_input returned false }
+claim before io.save_or_print(target, _) { would_replace(out: target) returned false }
 claim never uses files except [files.read, io.save_or_print]
 
 type Failure = invalid(input.InvalidInput) | read_failed(Text) | write_failed(Text) | same_file
 
-fn read_text(file: cli.File?) -> Text {
-  bytes = io.reader_or_stdin(file?.path()).read_all() catch e { fail Failure.read_failed("{e}") }
-  bytes.utf8_lossy()
+// The input, and the file that it came from. A pipe or a terminal on standard input has none.
+data Source { bytes: List<u8>, file: io.Stat? }
+
+fn read_source(file: cli.File?) -> Source {
+  if file is some(named) {
+    return Source { bytes: io.reader(named.path()).read_all(), file: io.stat(named.path()) }
+  }
+
+  redirected = io.open_stdin() else return Source { bytes: io.read_stdin(), file: none }
+  Source { bytes: redirected.reader().read_all(), file: redirected.stat() }
 }
 
-fn would_replace_input(options: Options) -> Bool {
-  (some(file), some(out)) = (options.file, options.out) else return false
-  io.is_same_file(file.path(), out.path()) catch e { fail Failure.write_failed("{e}") }
+fn would_replace(source: Source, out: Path?) -> Bool {
+  (some(file), some(path)) = (source.file, out) else return false
+  existing = io.stat(path) catch e { fail Failure.write_failed("{e}") }
+  existing is some(other) and other.is_same_file(file)
 }
 
 fn run(options: Options) {
-  parsed = input.parse(read_text(options.file)) catch input.InvalidInput(e) {
+  source = read_source(options.file) catch e { fail Failure.read_failed("{e}") }
+  parsed = input.parse(source.bytes.utf8_lossy()) catch input.InvalidInput(e) {
     fail Failure.invalid(e)
   }
 
-  if would_replace_input(options) { fail Failure.same_file }
+  out = options.out?.path()
+  if would_replace(source, out) { fail Failure.same_file }
 
   picture = drawing.draw(parsed.strand, if options.no_untangle { none } else { options.max_growth })
   text = svg.render(picture, parsed.title)
-  io.save_or_print(options.out?.path(), add => add(text)) catch e {
-    fail Failure.write_failed("{e}")
-  }
+  io.save_or_print(out, add => add(text)) catch e { fail Failure.write_failed("{e}") }
 
   for overlap in picture.overlaps {
     io.print_error("rnadraw: overlap remains at {overlap.positions()}")
