@@ -17,6 +17,10 @@ test "a title, comments, and letters on several lines" {
   expect parsed.strand.pairs() == [Pair { left: 0, right: 8 }]
 }
 
+test "a comment ends with its line, even if that ends with just a carriage return" {
+  expect pairs_in("GGGAAACCC # a hairpin\r1 9\r2 8\r") == [(1, 9), (2, 8)]
+}
+
 test "each way to write pairs" {
   pairs = each("1 9\n2 8", "1-9 2-8", "1,9, 2,8", "(1, 9), (2, 8)", "8\t2\n9 1\n1 9")
   expect pairs_in("GGGAAACCC\n{pairs}") == [(1, 9), (2, 8)]
