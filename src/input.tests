@@ -94,6 +94,20 @@ test "a strand that's written out is read back the same" (seed: u64, last: u8, p
   expect read_back.partners == sample.partners
 }
 
+// The strand and its title, or the mistake and its line.
+fn reading_of(text: Str) -> Text {
+  parsed = parse(text) catch e { return "{e.line}: {e.message}" }
+  "{parsed.title else ""}\n{samples.to_input(parsed.strand)}"
+}
+
+test "how the lines end makes no difference to what's read" (seed: u64, last: u8, pairs: u8) {
+  var rng = random.new(seed)
+  sample = samples.scrambled(Int(last) + 1, pairs, seed)
+  mistake = each("", "\n0 1\n")
+  lines = (written_freely(sample.letters, sample.pairs(), edit rng) + mistake).lines()
+  expect reading_of(lines.join(each("\r\n", "\r"))) == reading_of(lines.join("\n"))
+}
+
 test "a second partner is refused, wherever it's listed" (seed: u64, size: u8, pair_count: u8) {
   sample = samples.scrambled(Int(size) + 3, Int(pair_count) + 1, seed)
   var rng = random.new(seed)
