@@ -20,6 +20,7 @@
 6. If letters, the backbone or rungs still overlap, the picture tells me where.
 
 ## Other rules
+- A line may end with LF, CR LF or CR. A title takes its whole line, even a `#`.
 - A pair that is listed twice, in either order, counts once.
 - Any two letters may pair, even neighbors. The program doesn't check the chemistry.
 - A letter is any of A to Z, in either case, and is shown as it was written.

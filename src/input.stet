@@ -17,8 +17,10 @@ const digit_set = ascii_set("0123456789")
 pub fn parse(text: Str) -> Input {
   claim if succeeds { result.strand.size() > 0 }
 
+  // A line may end with LF, CR LF or CR.
+  with_line_feeds = text.replace("\r\n", "\n").replace("\r", "\n")
   var title: Text? = none, letters = "", pair_lines = List<(Int, Str)>()
-  for index, whole_line in text.trim_prefix("\u{feff}").lines() {
+  for index, whole_line in with_line_feeds.trim_prefix("\u{feff}").lines() {
     line = index + 1
     if whole_line.trim().strip_prefix(">") is some(name) {
       if title is not none or not letters.is_empty() {
