@@ -131,6 +131,13 @@ test "a title is inside the frame, however long its words are" (words: List<u8>)
   audit.check_frame(viewer.view(render(drawing.draw(samples.from_brackets("(..)")), title)))
 }
 
+// Helvetica's bold G is 0.778 em wide, and its A and C are 0.722.
+test "a title in capitals is inside the frame" {
+  picture = viewer.view(render(drawing.draw(samples.from_brackets("(..)")), "GAC".repeat(18)))
+  row = picture.title[0]
+  expect row.start.x + 18.0 * (0.778 + 0.722 + 0.722) * row.font_size < picture.frame.to.x
+}
+
 // Such an arc runs along a stem of 40,000 pairs, which would be slow to draw here.
 test "a very long arc is inside the frame, whichever way it runs" {
   var picture = drawing.draw(samples.from_brackets("([)]"))
