@@ -138,6 +138,63 @@ test "a title in capitals is inside the frame" {
   expect row.start.x + 18.0 * (0.778 + 0.722 + 0.722) * row.font_size < picture.frame.to.x
 }
 
+// Helvetica Bold's widths in thousandths of an em, for all of printable ASCII and some others. They
+// were measured in a browser, in Liberation Sans, which has the same ones. A Chinese character is
+// square.
+const glyph_widths: List<(Int, Text)> = [
+  (238, "'"),
+  (240, "′"),
+  (278, " ,./I\\ijl"),
+  (280, "|"),
+  (333, "!()-:;[]`ft"),
+  (389, "*r\{}"),
+  (474, "\""),
+  (500, "z"),
+  (556, "#$0123456789J_aceksvxyé–"),
+  (584, "+<=>^~"),
+  (610, "β"),
+  (611, "?FLTZbdghnopqu"),
+  (667, "EPSVXY"),
+  (709, "ж"),
+  (722, "&ABCDHKNRU"),
+  (778, "GOQwÖ"),
+  (802, "Ω"),
+  (833, "M"),
+  (889, "%m"),
+  (944, "Wœ"),
+  (975, "@"),
+  (1000, "Æ—酵"),
+  (1005, "Ш"),
+  (1031, "Ю"),
+  (1094, "Љ"),
+]
+
+fn glyphs() -> List<Char> { glyph_widths.flat_map(((_, group)) => group.char_list()) }
+
+fn ems_of(glyph: Char) -> F64 {
+  (width, _) = glyph_widths.first_where(((_, group)) => group.contains("{glyph}"))
+    else panic("{glyph} wasn't measured")
+  F64(width) / 1000.0
+}
+
+fn check_title_fits(title: Str) {
+  picture = viewer.view(render(drawing.draw(samples.from_brackets("(..)")), title))
+  expect picture.title.flat_map(row => row.text.words().list()) == title.words().list()
+  for row in picture.title {
+    width = row.font_size * row.text.char_list().sum(glyph => ems_of(glyph))
+    expect picture.frame.from.x < row.start.x and row.start.x + width < picture.frame.to.x
+  }
+}
+
+test "a title of any one character is inside the frame" {
+  check_title_fits("{each(glyphs())}".repeat(200))
+}
+
+test "a title of mixed characters is inside the frame" (runs: List<(u8, u8)>) {
+  all = glyphs()
+  check_title_fits(runs.map(((pick, size)) => "{all[pick % all.size]}".repeat(size % 30)).join(" "))
+}
+
 // Such an arc runs along a stem of 40,000 pairs, which would be slow to draw here.
 test "a very long arc is inside the frame, whichever way it runs" {
   var picture = drawing.draw(samples.from_brackets("([)]"))

@@ -93,10 +93,19 @@ fn rows(text: Str, class: Str) -> List<Row> {
   origin = spot(between(transform, "translate(", ")"))
   zoom = number(between(transform, "scale(", ")"))
   elements(text, class).map(element => Row {
-    text: between(element, "\">", "<"),
+    text: unescaped(between(element, "\">", "<")),
     start: origin + spot_in(element, "x", "y") * zoom,
     font_size: styled(text, ".{class}", "font-size") * zoom,
   })
+}
+
+fn unescaped(text: Str) -> Text {
+  var plain: Text = text
+  for (name, mark) in [("lt", "<"), ("gt", ">"), ("quot", "\""), ("#39", "'"), ("amp", "&")] {
+    plain = plain.replace("&{name};", mark)
+  }
+
+  plain
 }
 
 fn spot(text: Str) -> Spot {
