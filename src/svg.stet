@@ -71,20 +71,31 @@ fn bounds_of(picture: Drawing) -> Bounds {
 fn lay_out_caption(rows: [Row]) -> Caption {
   var elements = List<Html>(), width = 0.0, y = 0.0
   for row in rows {
-    // The viewer chooses the font, so a column's width is a generous guess.
-    (class, column_width, row_height) = if row.topic is :title {
-      ("title", 13.0, 26.0)
+    // The viewer chooses the font, so a row's width is a generous guess.
+    (class, row_width, row_height) = if row.topic is :title {
+      ("title", row.text.char_list().sum(glyph => width_in_title(glyph)), 26.0)
     } else {
-      ("caption", 7.5, 20.0)
+      ("caption", 7.5 * F64(unicode.display_width(row.text)), 20.0)
     }
 
     y += row_height
-    width = max(width, column_width * F64(unicode.display_width(row.text)))
+    width = max(width, row_width)
     elements.push(key(row.topic, y - 4.5))
     elements.push("<text class=\"{class}\" x=\"{margin + 14.0}\" y=\"{y}\">{row.text}</text>\n")
   }
 
   Caption { elements, size: vec2(width + 2.0 * margin, y + margin) }
+}
+
+// The pixels to allow for a character in the title's bold type. Unlike the rest of the caption, a
+// title may be all wide characters.
+fn width_in_title(glyph: Char) -> F64 {
+  match glyph {
+    'M' | 'W' | 'm' | 'w' | '%' | '@' => 20.0
+    'A'..='Z' | '&' => 16.0
+    ' '..='~' => 13.0
+    else => if unicode.display_width("{glyph}") > 1 { 26.0 } else { 22.0 }
+  }
 }
 
 // Returns the sample that goes before a row of the caption.
