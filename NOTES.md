@@ -10,6 +10,12 @@
 - **What counts as an overlap?** Letters, the backbone or rungs that touch where they aren't joined.
   A letter's outline is part of it. Arcs have to cross the drawing, so they don't count, and nor do
   labels.
+- **Should the letters be limited to A, C, G, U and the like?** Any of A to Z is taken. So a title
+  that lacks its `>`, or a heading such as `pairs` above the list, joins the strand with no warning,
+  and the title shifts every position. Limiting them would catch most such lines, but would refuse
+  the codes of some modified bases.
+- **Must an arc be easy to see?** If an arc's two letters happen to lie side by side, just 3 pixels
+  or so of it show between their purple rings. A wider bow would show more, and cross more.
 
 ## Rules that must always hold
 1. Every letter of my strand is drawn once, in strand order.
@@ -29,7 +35,8 @@
   in overlaps.
 - A stem of one pair has a short neck, so its letters lie just off the circles beside it.
 - The first letter, each tenth and the last are numbered. A number that has no room moves up to three
-  letters along, and changes to match. If there's no room there either, it's left out.
+  letters along, and changes to match. If there's no room there either, it's left out. The last letter's
+  number may move back past its neighbor's, so a crowded strand of 31 can show 29 as well as 30.
 - Pointing at a letter shows its position and its partner.
 - The caption names the first 40 interlocked pairs, and has at most 12 rows of overlaps. The rest are
   still drawn or marked, and standard error lists every overlap.
