@@ -1,15 +1,6 @@
 # Notes
 
 ## Open questions about the spec
-- **What does the input look like?** The spec gives no format. The program reads one text file, with
-  the letters first and the pairs after them, counted from 1. README.md describes it.
-- **What if the list gives a letter two partners?** The program refuses the input and names the
-  line. Dropping either pair would break "every excluded pair is still drawn".
-- **Which nested set is drawn when several are as large?** The one that keeps the pair that opens
-  earliest on the strand.
-- **What counts as an overlap?** Letters, the backbone or rungs that touch where they aren't joined.
-  A letter's outline is part of it. Arcs have to cross the drawing, so they don't count, and nor do
-  labels.
 - **Should the letters be limited to A, C, G, U and the like?** Any of A to Z is taken. So a title
   that lacks its `>`, or a heading such as `pairs` above the list, joins the strand with no warning,
   and the title shifts every position. Limiting them would catch most such lines, but would refuse
@@ -26,13 +17,19 @@
 6. If letters, the backbone or rungs still overlap, the picture tells me where.
 
 ## Other rules
+- The input is one text, with the letters first and the pairs after them, counted from 1. README.md
+  describes it.
 - A line may end with LF, CR LF or CR. A title takes its whole line, even a `#`.
 - A pair that is listed twice, in either order, counts once.
+- If the list gives a letter two partners, the input is refused, and the message names the line.
+- If several nested sets are as large, the one that keeps the pair that opens earliest is drawn.
+- An overlap is where letters, the backbone or rungs touch and aren't joined. A letter's outline is
+  part of it. Arcs and labels aren't overlaps.
 - Any two letters may pair, even neighbors. The program doesn't check the chemistry.
 - A letter is any of A to Z, in either case, and is shown as it was written.
 - The strand runs clockwise, and its ends lie on an open circle that has no tint.
 - A drawing with no overlap isn't untangled. Untangling is dropped if it doesn't leave fewer letters
-  in overlaps.
+  in overlaps. It needn't be faster than README.md says.
 - A stem of one pair has a short neck, so its letters lie just off the circles beside it.
 - The first letter, each tenth and the last are numbered. A number that has no room moves up to three
   letters along, and changes to match. If there's no room there either, it's left out. The last letter's
@@ -40,6 +37,6 @@
 - Pointing at a letter shows its position and its partner.
 - The caption names the first 40 interlocked pairs, and has at most 12 rows of overlaps. The rest are
   still drawn or marked, and standard error lists every overlap.
-- `-o` refuses to replace the input file, whether that was named or redirected with `<`. It can't tell
-  where a pipe's text came from, so `cat strand.txt | rnadraw -o strand.txt` does replace it. Standard
-  input that's partly read already, or is opened with `<>`, counts as a pipe.
+- `-o` refuses to replace the input file, whether that was named or redirected with `<`. It needn't
+  know where a pipe's text came from, so `cat strand.txt | rnadraw -o strand.txt` does replace it.
+  Standard input that's partly read already, or is opened with `<>`, counts as a pipe.
