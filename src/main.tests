@@ -133,3 +133,22 @@ test "the default growth is 100" with scenarios {
     expect run_command("--help").stdout.contains("(100 by default)")
   })
 }
+
+fn stray_letter(line: Int, letter: Str) -> CommandResult {
+  advice = "A title begins with >, and --any-letters allows other letters"
+  CommandResult {
+    exit_code: 1,
+    stderr: "rnadraw: line {line}: \"{letter}\" isn't one of A, C, G, U, T or N. {advice}\n",
+  }
+}
+
+test "a name or a heading isn't drawn as part of the strand" with scenarios {
+  with_tool(() => {
+    expect run_command("", input: "my hairpin\nGGGAAACCC\n1-9 2-8 3-7\n") == stray_letter(1, "m")
+    expect run_command("", input: "tRNA\nGGGAAACCC\n1-9 2-8 3-7\n") == stray_letter(1, "R")
+
+    scenarios.write_file("s.txt", "> A hairpin\nGGGAAACCC\n\nPairs\n1-9 2-8 3-7\n")
+    expect run_command("s.txt -o s.svg") == stray_letter(4, "P")
+    expect read_file("s.svg") is none
+  })
+}
