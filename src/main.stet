@@ -3,6 +3,7 @@ import io
 import system
 import ./drawing
 import ./input
+import ./strand
 import ./svg
 import ./untangle
 
@@ -13,6 +14,7 @@ data Options {
   out: cli.File?,                     // save the picture here, and don't print it
   max_growth: untangle.Growth = 100,  // enlarge a loop to at most N times its natural size
   no_untangle: Bool,                  // leave every loop as it is, even if branches collide
+  any_letters: Bool,                  // allow all of A to Z, and not just A, C, G, U, T and N
 }
 
 Options is cli.Cli {
@@ -44,6 +46,11 @@ fn would_replace(source: Source, out: Path?) -> Bool {
 }
 
 fn run(options: Options) {
+  // Unless any letters were asked for, no others are drawn.
+  claim before svg.render(drawn, _) {
+    options.any_letters or strand.are_bases(drawn.strand.letters)
+  }
+
   source = read_source(options.file) catch e { fail Failure.read_failed("{e}") }
   parsed = input.parse(source.bytes.utf8_lossy()) catch input.InvalidInput(e) {
     fail Failure.invalid(e)

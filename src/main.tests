@@ -152,3 +152,19 @@ test "a name or a heading isn't drawn as part of the strand" with scenarios {
     expect read_file("s.svg") is none
   })
 }
+
+test "each of A to Z is drawn or else refused, in either case" with scenarios {
+  with_tool(() => {
+    for capital in "ABCDEFGHIJKLMNOPQRSTUVWXYZ".chars {
+      for letter in ["{capital}", "{capital.lower_ascii()}"] {
+        text = "> Any title\nGGG # any comment\nA{letter}A CCC\n1-9\n"
+        asked = run_command("--any-letters", input: text)
+        expect viewer.view(asked.stdout).letters.map(mark => mark.name).join("")
+          == "GGGA{letter}ACCC"
+
+        is_base = capital is 'A' | 'C' | 'G' | 'U' | 'T' | 'N'
+        expect run_command("", input: text) == if is_base { asked } else { stray_letter(3, letter) }
+      }
+    }
+  })
+}

@@ -14,6 +14,13 @@ pub type Strand { pub readonly letters: Text, pub readonly partners: List<Size?>
 // The letter at `position` can't take a new partner, because it has `partner`.
 pub data AlreadyPaired { position: Size, partner: Size }
 
+// Each letter is A, C, G, U, T or N, in either case.
+pub spec fn are_bases(letters: [u8]) -> Bool {
+  every letter in letters {
+    letter is 'A' | 'C' | 'G' | 'U' | 'T' | 'N' | 'a' | 'c' | 'g' | 'u' | 't' | 'n'
+  }
+}
+
 // Returns a strand that has no pairs yet.
 pub fn Strand.new(take letters: Text) -> Strand {
   claim result.letters == old letters
