@@ -1,10 +1,6 @@
 # Notes
 
 ## Open questions about the spec
-- **Should the letters be limited to A, C, G, U and the like?** Any of A to Z is taken. So a title
-  that lacks its `>`, or a heading such as `pairs` above the list, joins the strand with no warning,
-  and the title shifts every position. Limiting them would catch most such lines, but would refuse
-  the codes of some modified bases.
 - **Must an arc be easy to see?** If an arc's two letters happen to lie side by side, just 3 pixels
   or so of it show between their purple rings. A wider bow would show more, and cross more.
 
@@ -15,6 +11,7 @@
 4. Every pair that I listed is drawn, as a rung or as an arc, and no other pair is.
 5. Untangling never changes the order of the branches around a loop.
 6. If letters, the backbone or rungs still overlap, the picture tells me where.
+7. Unless I ask for any letters, nothing but A, C, G, U, T and N is ever drawn as a letter of my strand.
 
 ## Other rules
 - The input is one text, with the letters first and the pairs after them, counted from 1. README.md
@@ -26,7 +23,10 @@
 - An overlap is where letters, the backbone or rungs touch and aren't joined. A letter's outline is
   part of it. Arcs and labels aren't overlaps.
 - Any two letters may pair, even neighbors. The program doesn't check the chemistry.
-- A letter is any of A to Z, in either case, and is shown as it was written.
+- A letter is shown as it was written, in either case.
+- The message for a stray letter gives its line, and the first such letter. A line that also holds
+  something other than letters is refused for that instead. A stray letter is reported ahead of any
+  mistake on a later line.
 - The strand runs clockwise, and its ends lie on an open circle that has no tint.
 - A drawing with no overlap isn't untangled. Untangling is dropped if it doesn't leave fewer letters
   in overlaps. It needn't be faster than README.md says.

@@ -5,22 +5,26 @@
 //     1 9
 //     2-8, (3, 7)
 import scan
-import ./strand { AlreadyPaired, Pair, Strand }
+import ./strand { AlreadyPaired, Pair, Strand, are_bases }
 
 pub data Input { title: Text?, strand: Strand }
 
 pub data InvalidInput { line: Int, message: Text }
 
 const letter_set = ascii_set_where(byte => byte.is_letter())
+const base_set = ascii_set("ACGUTNacgutn")
 const digit_set = ascii_set("0123456789")
 
-pub fn parse(text: Str) -> Input {
+pub fn parse(text: Str, any_letters: Bool = false) -> Input {
   claim if succeeds { result.strand.size() > 0 }
+  claim if succeeds { any_letters or are_bases(result.strand.letters) }
 
   // A line may end with LF, CR LF or CR.
   with_line_feeds = text.replace("\r\n", "\n").replace("\r", "\n")
   var title: Text? = none, letters = "", pair_lines = List<(Int, Str)>()
   for index, whole_line in with_line_feeds.trim_prefix("\u{feff}").lines() {
+    invariant any_letters or are_bases(letters)
+
     line = index + 1
     if whole_line.trim().strip_prefix(">") is some(name) {
       if title is not none or not letters.is_empty() {
@@ -34,7 +38,7 @@ pub fn parse(text: Str) -> Input {
     content = whole_line.cut('#').0.trim()
     if content.is_empty() { continue }
     if pair_lines.is_empty() and letter_set.has(content[0]) {
-      letters.add(parse_letters(content, line))
+      letters.add(parse_letters(content, line, any_letters))
     } else if letters.is_empty() {
       fail InvalidInput { line, message: "expected the strand's letters" }
     } else {
@@ -51,16 +55,26 @@ pub fn parse(text: Str) -> Input {
   Input { title, strand }
 }
 
-fn parse_letters(content: Str, line: Int) -> Text {
+fn parse_letters(content: Str, line: Int, any_letters: Bool) -> Text {
+  claim if succeeds { any_letters or are_bases(result) }
+
   letters = content.words().list().join("")
   if not letters.bytes.all(byte => letter_set.has(byte)) {
     fail InvalidInput { line, message: "expected only letters. Pairs go on lines of their own" }
+  }
+
+  if not any_letters and letters.bytes.first_where(byte => not base_set.has(byte)) is some(stray) {
+    message = "\"{Char(stray)}\" isn't one of A, C, G, U, T or N. "
+      + "A title begins with >, and --any-letters allows other letters"
+    fail InvalidInput { line, message }
   }
 
   letters
 }
 
 fn add_pairs(edit strand: Strand, content: Str, line: Int) {
+  claim strand.letters == old strand.letters
+
   var scanner = scan.new(content)
   while scanner.skip_to_token() is not none {
     (first, second) = scan_pair(edit scanner)

@@ -42,6 +42,17 @@ test "a mistake is reported with its line" {
   expect refusal_of("GAC\n1 3\n\n3 2") == "4: position 3 is already paired with 1"
 }
 
+test "a line with a stray letter and another mistake is refused for the other" {
+  expect refusal_of(each("GGIPAXCCC 1-9", "my hairpin 2", "tRNA-Phe", "mÇ"))
+    == "1: expected only letters. Pairs go on lines of their own"
+  expect refusal_of("GAC\n1 3\nmore") == "3: expected pairs of positions, such as 1 9 or 1-9"
+}
+
+test "the first stray letter is reported, and not the mistakes on later lines" {
+  later = each("Z", "GC 1 2", "> late", "1 99")
+  expect refusal_of("GC\nAu yX\n{later}").starts_with("2: \"y\" isn't one of")
+}
+
 test "a line that isn't whole pairs is refused" {
   line = each("1", "1 2 3", "-1 2", "1 -2", "(1 2", "1.5 2", "((.))", "ACGU")
   expect refusal_of("GGAACC\n5 6\n{line}") == "3: expected pairs of positions, such as 1 9 or 1-9"
@@ -89,7 +100,7 @@ test "a strand that's written out is read back the same" (seed: u64, last: u8, p
   sample = samples.scrambled(letters.size, pair_count, seed)
   expect parse(samples.to_input(sample)).strand == sample
 
-  read_back = parse(written_freely(letters, sample.pairs(), edit rng)).strand
+  read_back = parse(written_freely(letters, sample.pairs(), edit rng), any_letters: true).strand
   expect read_back.letters == letters
   expect read_back.partners == sample.partners
 }

@@ -52,7 +52,7 @@ fn run(options: Options) {
   }
 
   source = read_source(options.file) catch e { fail Failure.read_failed("{e}") }
-  parsed = input.parse(source.bytes.utf8_lossy()) catch input.InvalidInput(e) {
+  parsed = input.parse(source.bytes.utf8_lossy(), options.any_letters) catch input.InvalidInput(e) {
     fail Failure.invalid(e)
   }
 

@@ -76,9 +76,9 @@ table Untangling | arguments: Str {
 }
 
 // Runs the command, and judges the picture that it prints.
-fn audit_command(sample: Strand, untangling: Untangling) {
+fn audit_command(sample: Strand, untangling: Untangling, options: Str = "") {
   with_tool(() => {
-    printed = run_command(untangling.arguments, input: samples.to_input(sample))
+    printed = run_command("{untangling.arguments} {options}", input: samples.to_input(sample))
     expect printed.exit_code == 0
     audit.check(viewer.view(printed.stdout), printed.stderr, sample)
   })
@@ -114,7 +114,8 @@ test "ink that touches only at a letter's outline is reported" with scenarios {
 }
 
 test "any letter is shown as it was written" with scenarios {
-  audit_command(input.parse("gGaNxZtTcC\n1-10 2-9 4-7 5-8").strand, :usual)
+  sample = input.parse("gGaNxZtTcC\n1-10 2-9 4-7 5-8", any_letters: true).strand
+  audit_command(sample, :usual, "--any-letters")
 }
 
 test "by default, loops may grow enough to untangle the crowded example" with scenarios {
@@ -150,6 +151,29 @@ test "a name or a heading isn't drawn as part of the strand" with scenarios {
     scenarios.write_file("s.txt", "> A hairpin\nGGGAAACCC\n\nPairs\n1-9 2-8 3-7\n")
     expect run_command("s.txt -o s.svg") == stray_letter(4, "P")
     expect read_file("s.svg") is none
+  })
+}
+
+fn saved_letters(path: Str) -> Text {
+  viewer.view(read_file(path) else panic("nothing was saved")).letters
+    .map(mark => mark.name)
+    .join("")
+}
+
+test "the six letters may be mixed, and --any-letters allows the rest" with scenarios {
+  with_tool(() => {
+    mixed = "> my hairpin\nGgT Nna   # mixed styles\nAcC\n1-9 2-8 3-7\n"
+    expect run_command("-o s.svg", input: mixed) == CommandResult {}
+    expect saved_letters("s.svg") == "GgTNnaAcC"
+
+    modified = "GGIPAXCCC\n1-9 2-8 3-7\n"
+    expect run_command("--any-letters -o s.svg", input: modified) == CommandResult {}
+    expect saved_letters("s.svg") == "GGIPAXCCC"
+
+    expect run_command("--any-letters", input: "GGIPAXCCC 1-9\n") == CommandResult {
+      exit_code: 1,
+      stderr: "rnadraw: line 1: expected only letters. Pairs go on lines of their own\n",
+    }
   })
 }
 
