@@ -93,10 +93,7 @@ pub fn check_frame(picture: Picture) {
 // An arc that's n pixels long strays about n / count² from the nearest of these.
 fn points_on(arc: viewer.Curve) -> List<Spot> {
   count = (arc.to - arc.from).length().sqrt().to_int_clamped(2, 1 << 20)
-  List.filled_by(count + 1, index => {
-    t = F64(index) / F64(count)
-    arc.from * (1.0 - t).powi(2) + arc.control * (2.0 * t * (1.0 - t)) + arc.to * t.powi(2)
-  })
+  List.filled_by(count + 1, index => arc.spot_at(F64(index) / F64(count)))
 }
 
 fn check_overlaps(picture: Picture, stderr: Str, contacts: [touching.Contact]) {

@@ -2,6 +2,7 @@
 import server/scenarios { CommandResult, check_all_or_nothing, read_file, run_command }
 import ./audit
 import ./samples { Family }
+import ./showing
 import ./strand { Strand }
 import ./viewer
 
@@ -190,5 +191,20 @@ test "each of A to Z is drawn or else refused, in either case" with scenarios {
         expect run_command("", input: text) == if is_base { asked } else { stray_letter(3, letter) }
       }
     }
+  })
+}
+
+const side_by_side = """
+  CUUACAACCGUCAUUUGAGGGGGACUCCUGG
+  1-19 3-7 5-17 6-11 8-31 9-20 10-12 21-29 22-25 23-27 28-30
+  """
+
+test "the arc between two letters that lie side by side can be seen" with scenarios {
+  with_tool(() => {
+    expect run_command("-o s.svg", input: side_by_side) == CommandResult {}
+    picture = viewer.view(read_file("s.svg") else panic("nothing was saved"))
+    ends = (picture.letters[5].at, picture.letters[10].at)
+    arc = picture.arcs.first_where(arc => (arc.from, arc.to) == ends) else panic("6-11 has no arc")
+    expect showing.pixels_of(arc, picture) >= 12.0
   })
 }

@@ -64,6 +64,10 @@ pub fn view(text: Str) -> Picture {
   }
 }
 
+pub fn Curve.spot_at(self, t: F64) -> Spot {
+  @from * (1.0 - t).powi(2) + @control * (2.0 * t * (1.0 - t)) + @to * t.powi(2)
+}
+
 pub fn between(text: Str, before: Str, after: Str) -> Text {
   (text.cut_text(before).1 else panic("no {before} in {text}")).cut_text(after).0
 }
