@@ -3,6 +3,7 @@ import math { tau }
 import ./drawing
 import ./nesting
 import ./samples
+import ./showing
 import ./strand { Pair, Strand }
 import ./svg
 import ./touching
@@ -36,8 +37,15 @@ pub fn check(picture: Picture, stderr: Str, sample: Strand) {
 
   expect keeps_branch_order(picture, rungs)
   check_overlaps(picture, stderr, touching.contacts(picture, stops, rungs, rounding))
+  if picture.halos.is_empty() { check_arcs_show(picture) }
   check_frame(picture)
   check_numbers(picture)
+}
+
+pub fn check_arcs_show(picture: Picture) {
+  for arc in picture.arcs {
+    expect showing.pixels_of(arc, picture) > 12.0 - showing.tolerance
+  }
 }
 
 // Each tick leaves the letter that its label names, and no label is repeated.

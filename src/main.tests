@@ -99,6 +99,11 @@ test "the picture of a tiny strand keeps the rules" (last: u8, pairs: u8, seed: 
   audit_command(samples.scrambled(1 + last % 12, pairs % 7, seed), :usual)
 }
 
+test "the picture of a strand with short arcs keeps the rules" (size: u8, seed: u64)
+    with scenarios {
+  audit_command(samples.huddled(Int(size) + 50, seed), :usual)
+}
+
 const trna: Str = embed "../examples/trna.txt"
 const crowded: Str = embed "../examples/crowded.txt"
 

@@ -1,5 +1,6 @@
 // Strands for the other modules' tests.
 import random
+import ./drawing
 import ./strand { Pair, Strand }
 
 // Each bulge bends the stem the same way, until it runs into itself.
@@ -83,6 +84,28 @@ pub fn thorny(size: Int, seed: u64) -> Strand {
   }
 
   from_brackets(text + ")".repeat(depth))
+}
+
+// Interlocks loose letters that are drawn within two steps of each other, so that their arcs are
+// short. Each new pair crosses several others, so the layout seldom changes.
+pub fn huddled(size: Int, seed: u64) -> Strand {
+  nested = thorny(size, seed)
+  places = drawing.draw(nested, 100).layout.letters
+  var strand = nested
+  for right in 0..strand.size() {
+    for left in 0..right {
+      if strand.partners[left] is none
+          and strand.partners[right] is none
+          and (places[left] - places[right]).length() < 2.0
+          and nested.partners[left..right].count(
+            at => at is some(other) and not (left < other < right)
+          ) > 1 {
+        strand.add(Pair { left, right })
+      }
+    }
+  }
+
+  strand
 }
 
 pub type Family = scrambled | branched | knotted | thorny
