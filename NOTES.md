@@ -1,8 +1,7 @@
 # Notes
 
 ## Open questions about the spec
-- **Must an arc be easy to see?** If an arc's two letters happen to lie side by side, just 3 pixels
-  or so of it show between their purple rings. A wider bow would show more, and cross more.
+There are none.
 
 ## Rules that must always hold
 1. Every letter of my strand is drawn once, in strand order.
@@ -12,6 +11,7 @@
 5. Untangling never changes the order of the branches around a loop.
 6. If letters, the backbone or rungs still overlap, the picture tells me where.
 7. Unless I ask for any letters, nothing but A, C, G, U, T and N is ever drawn as a letter of my strand.
+8. In a picture with no overlap, I can see every interlocked pair's arc.
 
 ## Other rules
 - The input is one text, with the letters first and the pairs after them, counted from 1. README.md
@@ -31,6 +31,9 @@
 - A drawing with no overlap isn't untangled. Untangling is dropped if it doesn't leave fewer letters
   in overlaps. It needn't be faster than README.md says.
 - A stem of one pair has a short neck, so its letters lie just off the circles beside it.
+- In a picture with no overlap, at least 12 pixels of each arc show outside every letter and its
+  ring. An arc that would show less bows wider, to the same side, and may cross more. No letter, label
+  or other arc moves for it. In a picture with an overlap, no arc is widened.
 - The first letter, each tenth and the last are numbered. A number that has no room moves up to three
   letters along, and changes to match. If there's no room there either, it's left out. The last letter's
   number may move back past its neighbor's, so a crowded strand of 31 can show 29 as well as 30.

@@ -6,6 +6,12 @@ import ./strand { Pair }
 // A quadratic Bézier curve.
 pub data Arc { pair: Pair, from: Vec, control: Vec, to: Vec }
 
+pub spec fn Arc.joins_its_letters(self, placed: Layout) -> Bool {
+  @pair.right < placed.letters.size
+    and identical(@from, placed.letters[@pair.left])
+    and identical(@to, placed.letters[@pair.right])
+}
+
 // How far an arc's control point may lie to the side, for each step between its letters.
 const bows = [0.2, -0.2, 0.35, -0.35, 0.55, -0.55]
 
@@ -15,6 +21,7 @@ const probes = 40
 // The pairs of one stem bow alike, so that they read as one ribbon.
 pub fn route(placed: Layout, interlocked: [Pair]) -> List<Arc> {
   claim result.map(arc => arc.pair) == interlocked
+  claim every arc in result { arc.joins_its_letters(placed) }
 
   var nearby = Grid.new(1.0)
   for letter, at in placed.letters { nearby.add(at, letter) }

@@ -1,5 +1,6 @@
 // Decides everything that the picture shows, and where.
 import ./arcs { Arc }
+import ./cover
 import ./labels { Label }
 import ./layout { Layout }
 import ./nesting { Split }
@@ -33,6 +34,9 @@ pub fn draw(strand: Strand, max_growth: Growth? = none) -> Drawing {
 
   claim every arc in result.arcs { not result.rungs.has(arc.pair) }
 
+  // Each arc runs from its one letter to the other, however wide it bows.
+  claim every arc in result.arcs { arc.joins_its_letters(result.layout) }
+
   // The rungs don't cross, and no larger set of the strand's pairs could be rungs. A tie goes to
   // the pairs that open first.
   claim nesting.nests(result.rungs)
@@ -62,10 +66,11 @@ pub fn draw(strand: Strand, max_growth: Growth? = none) -> Drawing {
   split = nesting.split(strand)
   loops = structure.find_loops(strand.size(), split.nested)
   best = arrange(loops, split, max_growth)
+  routed = arcs.route(best.layout, split.interlocked)
   Drawing {
     strand,
     rungs: split.nested,
-    arcs: arcs.route(best.layout, split.interlocked),
+    arcs: if best.overlaps.is_empty() { cover.uncover(best.layout, routed) } else { routed },
     loops,
     layout: best.layout,
     overlaps: best.overlaps,

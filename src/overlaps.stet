@@ -1,7 +1,8 @@
 // Finds where letters, the backbone and rungs run into each other.
 import graph { UnionFind }
 import ./grid { Grid }
-import ./layout { Layout, Point, Vec, letter_radius }
+import ./ink { backbone_radius, rung_radius }
+import ./layout { Layout, Point, Vec }
 import ./strand { Pair }
 
 // The letters from `first` to `last`, inclusive.
@@ -9,12 +10,6 @@ pub data Run { first: Size, last: Size }
 
 // Stretches of the strand that run into each other, in strand order.
 pub data Overlap { runs: List<Run> }
-
-// Half the width of each stroke in style.svg, in steps of 24 pixels.
-const backbone_radius = 1.0 / 24.0
-const rung_radius = 1.5 / 24.0
-const outline_radius = 0.5 / 24.0
-const ring_radius = 1.1 / 24.0  // This outlines the letters at an arc's ends.
 
 // Some ink: all that's within `radius` of a segment. It belongs to one letter, or joins two.
 data Mark { from: Vec, to: Vec, radius: F64, one: Size, other: Size }
@@ -75,11 +70,10 @@ fn runs_of(is_hit: [Bool]) -> List<Run> {
 }
 
 fn marks_of(placed: Layout, nested: [Pair], interlocked: [Pair] = []) -> List<Mark> {
-  arc_ends = Set.of(interlocked.flat_map(pair => [pair.left, pair.right]))
+  radii = ink.letter_radii(placed, interlocked)
   var marks = List<Mark>()
   for letter, at in placed.letters {
-    radius = letter_radius + if arc_ends.has(letter) { ring_radius } else { outline_radius }
-    marks.push(Mark { from: at, to: at, radius, one: letter, other: letter })
+    marks.push(Mark { from: at, to: at, radius: radii[letter], one: letter, other: letter })
   }
 
   for next in 1..placed.backbone.size {

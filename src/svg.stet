@@ -5,12 +5,12 @@ import vectors { vec2 }
 import ./arcs { Arc }
 import ./caption { Row, Topic }
 import ./drawing { Drawing }
+import ./ink { pixels, pixels_per_step }
 import ./labels { Label }
 import ./layout { Vec, letter_radius }
 import ./strand { Strand }
 
 const style: Html = embed "style.svg"
-const pixels_per_step = 24.0
 const margin = 24.0
 
 // In a picture that's more pixels across than this, the caption grows, to be read at a glance.
@@ -46,8 +46,6 @@ pub fn render(picture: Drawing, title: Str? = none) -> Text {
     """
   document.xml()
 }
-
-fn pixels(steps: F64) -> F64 { (steps * pixels_per_step).round_to(1) + 0.0 }  // Adding 0 mends -0.
 
 fn coordinates(at: Vec) -> Text { "{pixels(at.x)},{pixels(at.y)}" }
 

@@ -1,0 +1,22 @@
+// How large things come out in the picture.
+import ./layout { Layout, letter_radius }
+import ./strand { Pair }
+
+pub const pixels_per_step = 24.0
+
+// Half the width of each stroke in style.svg, in steps.
+pub const backbone_radius = 1.0 / pixels_per_step
+pub const rung_radius = 1.5 / pixels_per_step
+const outline_radius = 0.5 / pixels_per_step
+const ring_radius = 1.1 / pixels_per_step  // This outlines the letters at an arc's ends.
+
+// Converts a length or a coordinate to what's written in the SVG. Adding 0 mends -0.
+pub fn pixels(steps: F64) -> F64 { (steps * pixels_per_step).round_to(1) + 0.0 }
+
+// Returns each letter's radius in steps, with its outline or its ring.
+pub fn letter_radii(placed: Layout, interlocked: [Pair]) -> List<F64> {
+  arc_ends = Set.of(interlocked.flat_map(pair => [pair.left, pair.right]))
+  List.filled_by(placed.letters.size, letter => {
+    letter_radius + if arc_ends.has(letter) { ring_radius } else { outline_radius }
+  })
+}
