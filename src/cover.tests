@@ -1,3 +1,4 @@
+import math { pi }
 import vectors { vec2 }
 import ./arcs
 import ./audit
@@ -5,6 +6,7 @@ import ./drawing
 import ./layout
 import ./samples
 import ./showing
+import ./strand { Strand }
 import ./svg
 import ./viewer { Picture }
 
@@ -17,6 +19,24 @@ fn check_widening(before: Picture, after: Picture) {
   }
 }
 
+// Puts the strand's letters at these places, in pixels, and makes each of its pairs an arc.
+fn check_letters_at(sample: Strand, places: [Vec]) {
+  var picture = drawing.draw(sample)
+  picture.layout.letters = places.map(at => at / pixels_per_step)
+  picture.arcs = arcs.route(picture.layout, sample.pairs())
+  before = viewer.view(svg.render(picture))
+  picture.arcs = uncover(picture.layout, picture.arcs)
+  check_widening(before, viewer.view(svg.render(picture)))
+}
+
+// The rings touch at first, and the arc has 12 pixels between them about halfway through.
+test "as two letters move apart, their arc is widened until just when it shows enough" {
+  for step in 0..500 {
+    apart = layout.direction(F64(step)) * (21.4 + 0.05 * F64(step))
+    check_letters_at(samples.from_brackets("()"), [vec2(0.0, 0.0), apart])
+  }
+}
+
 // Letters are packed as in a honeycomb, with from 0 to 17 pixels between their rings.
 test "just the hidden arcs are widened, however tightly the letters are packed" (
   gap: u8,
@@ -24,18 +44,10 @@ test "just the hidden arcs are widened, however tightly the letters are packed" 
   pair_count: u8,
   seed: u64,
 ) {
-  sample = samples.scrambled(25, pair_count % 12 + 1, seed)
-  spacing = (21.4 + F64(gap) / 15.0) / pixels_per_step
-  var picture = drawing.draw(sample)
-  picture.layout.letters = List.filled_by(25, letter => {
-    (row, column) = (F64(letter / 5), F64(letter % 5))
-    (vec2(column + row / 2.0, row * 0.75.sqrt()) * spacing).rotate(layout.direction(F64(turn)))
-  })
-
-  picture.arcs = arcs.route(picture.layout, sample.pairs())
-  before = viewer.view(svg.render(picture))
-  picture.arcs = uncover(picture.layout, picture.arcs)
-  check_widening(before, viewer.view(svg.render(picture)))
+  across = layout.direction(F64(turn)) * (21.4 + F64(gap) / 15.0)
+  down = across.rotate(layout.direction(pi / 3.0))
+  places = List.filled_by(25, letter => across * F64(letter % 5) + down * F64(letter / 5))
+  check_letters_at(samples.scrambled(25, pair_count % 12 + 1, seed), places)
 }
 
 test "a drawing's arcs are only widened if they're hidden and it has no overlap" (
