@@ -160,11 +160,11 @@ test "a name or a heading isn't drawn as part of the strand" with scenarios {
   })
 }
 
-fn saved_letters(path: Str) -> Text {
-  viewer.view(read_file(path) else panic("nothing was saved")).letters
-    .map(mark => mark.name)
-    .join("")
+fn saved_picture(path: Str) -> viewer.Picture {
+  viewer.view(read_file(path) else panic("nothing was saved"))
 }
+
+fn saved_letters(path: Str) -> Text { saved_picture(path).letters.map(mark => mark.name).join("") }
 
 test "the six letters may be mixed, and --any-letters allows the rest" with scenarios {
   with_tool(() => {
@@ -207,9 +207,23 @@ const side_by_side = """
 test "the arc between two letters that lie side by side can be seen" with scenarios {
   with_tool(() => {
     expect run_command("-o s.svg", input: side_by_side) == CommandResult {}
-    picture = viewer.view(read_file("s.svg") else panic("nothing was saved"))
+    picture = saved_picture("s.svg")
     ends = (picture.letters[5].at, picture.letters[10].at)
     arc = picture.arcs.first_where(arc => (arc.from, arc.to) == ends) else panic("6-11 has no arc")
     expect showing.pixels_of(arc, picture) >= 12.0
+  })
+}
+
+const crowded_end = """
+  UGGUGGACGCCCUAGGCGUCGCGUCAUGGUAACUAUAGGGGUCGAGCACGGUCGUCGCCGU
+  1-37 2-19 3-4 5-12 6-8 9-10 11-60 13-14 15-36 16-17 18-56 20-21 22-44 23-24
+  25-28 26-27 29-33 30-32 38-49 39-52 40-43 41-42 46-47 48-61 50-59 51-58 53-57 54-55
+  """
+
+test "the last letter's number doesn't move back past the one before it" with scenarios {
+  with_tool(() => {
+    expect run_command("-o s.svg", input: crowded_end) == CommandResult {}
+    expect saved_picture("s.svg").numbers.map(number => number.text)
+      == ["5′", "3′", "1", "10", "20", "30", "40", "50", "60"]
   })
 }
