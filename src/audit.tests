@@ -48,11 +48,12 @@ pub fn check_arcs_show(picture: Picture) {
   }
 }
 
-// Each tick leaves the letter that its label names, and no label is repeated.
+// Each tick leaves the letter that its label names, no label is repeated, and the numbers rise.
 fn check_numbers(picture: Picture) {
   size = picture.letters.size
   texts = picture.numbers.map(number => number.text)
   expect texts[..2] == ["5′", "3′"] and Set.of(texts).size == texts.size
+  expect texts[2..].filter_map(text => text.to_int()).is_sorted()
 
   for number in picture.numbers {
     position = match number.text {

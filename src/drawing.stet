@@ -62,6 +62,7 @@ pub fn draw(strand: Strand, max_growth: Growth? = none) -> Drawing {
 
   claim result.labels.size >= 2
   claim every label in result.labels[2..] { label.is_true_number(strand.size()) }
+  claim labels.are_in_order(result.labels[2..])
 
   split = nesting.split(strand)
   loops = structure.find_loops(strand.size(), split.nested)

@@ -29,12 +29,18 @@ pub spec fn Label.is_true_number(self, strand_size: Int) -> Bool {
     and (position <= 4 or position >= strand_size - 3 or (nearest_tenth - position).abs() <= 3)
 }
 
+// Each number is farther along the strand than the one before it.
+pub spec fn are_in_order(numbers: [Label]) -> Bool {
+  every next in 1..numbers.size { numbers[next - 1].letter < numbers[next].letter }
+}
+
 // The labels of the two ends come first, and then the numbers.
 pub fn place(placed: Layout, rungs: [Pair]) -> List<Label> {
   claim result.size >= 2
   claim result[0].text == "5′" and result[0].letter == 0
   claim result[1].text == "3′" and result[1].letter == placed.letters.size - 1
   claim every label in result[2..] { label.is_true_number(placed.letters.size) }
+  claim are_in_order(result[2..])
 
   var obstacles = obstacles_of(placed, rungs), labels = List<Label>()
   forward = directions_of_travel(placed)

@@ -65,3 +65,15 @@ test "a number doesn't move off the strand, or onto a letter that's numbered" {
   expect numbers_along_line(11, [11]) == ["1", "10", "9"]
   expect numbers_along_line(11, [10]) == ["1", "11", "9"]
 }
+
+test "the numbers rise, whichever of the last six letters have no room" {
+  for size in 1..=24 {
+    for crowding in 0..64 {
+      blocked = List<Size>
+        .filled_by(size, at => at + 1)
+        .filter(position => ((crowding >> (size - position)) & 1) == 1)
+      numbers = numbers_along_line(size, blocked).filter_map(text => text.to_int())
+      expect every next in 1..numbers.size { numbers[next - 1] < numbers[next] }
+    }
+  }
+}
