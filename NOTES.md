@@ -36,7 +36,7 @@ There are none.
   or other arc moves for it. In a picture with an overlap, no arc is widened.
 - The first letter, each tenth and the last are numbered. A number that has no room moves up to three
   letters along, and changes to match. If there's no room there either, it's left out. The last letter's
-  number may move back past its neighbor's, so a crowded strand of 31 can show 29 as well as 30.
+  number may move back only to a letter that comes after the number before it.
 - Pointing at a letter shows its position and its partner.
 - The caption names the first 40 interlocked pairs, and has at most 12 rows of overlaps. The rest are
   still drawn or marked, and standard error lists every overlap.

@@ -54,12 +54,10 @@ pub fn place(placed: Layout, rungs: [Pair]) -> List<Label> {
   }
 
   for target in numbered_letters(placed.letters.size) {
+    first_free = if labels[2..].last() is some(previous) { previous.letter + 1 } else { 0 }
     for shift in shifts {
       letter = target + shift
-      if not (0 <= letter <= last)
-          or labels[2..].last_items(2).any(label => label.letter == letter) {
-        continue
-      }
+      if not (first_free <= letter <= last) { continue }
 
       // The strand runs clockwise, so its outside is on its left.
       outside = -forward[letter].perpendicular()

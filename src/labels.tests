@@ -59,11 +59,16 @@ test "a number with no room moves to the nearest letter that has some, at most t
   expect numbers_along_line(25, [7, 8, 9, 10, 11, 12, 13]) == ["1", "20", "25"]
 }
 
-test "a number doesn't move off the strand, or onto a letter that's numbered" {
+test "a number doesn't move off the strand, or back as far as the number before it" {
   expect numbers_along_line(25, [1, 25]) == ["2", "10", "20", "24"]
   expect numbers_along_line(25, [1, 2, 3, 4, 22, 23, 24, 25]) == ["10", "20"]
-  expect numbers_along_line(11, [11]) == ["1", "10", "9"]
-  expect numbers_along_line(11, [10]) == ["1", "11", "9"]
+  expect numbers_along_line(11, [11]) == ["1", "10"]
+  expect numbers_along_line(11, [10]) == ["1", "11"]
+  expect numbers_along_line(12, [12]) == ["1", "10", "11"]
+  expect numbers_along_line(12, [11, 12]) == ["1", "10"]
+  expect numbers_along_line(12, [10, 12]) == ["1", "11"]
+  expect numbers_along_line(11, [9, 10, 11]) == ["1", "8"]
+  expect numbers_along_line(3, [1, 3]) == ["2"]
 }
 
 test "the numbers rise, whichever of the last six letters have no room" {
