@@ -87,6 +87,7 @@ pub fn find_loops(strand_size: Size, nested: [Pair]) -> List<Loop> {
   closes_at = closing_positions(strand_size, nested)
   var loops: List<Loop> = [Loop { from: 0, to: strand_size, rungs: 0 }], index = 0
   while index < loops.size {
+    // Each pair is in a stem already, or lies in a loop that has yet to be filled.
     invariant loses_no_pair(closes_at, loops, index, 0, 0)
 
     var at = loops[index].from, unpaired = 0
