@@ -1,7 +1,10 @@
 # Notes
 
 ## Open questions about the spec
-There are none.
+- Is an energy always a number in round brackets? For now it is, so a bare `-1.20` or a `[-1.20]` after
+  the marks is refused.
+- Is a lone `>` a title? It has always left an empty row in the picture, and still does, so
+  `--to brackets` keeps it. CT has no way to write it, and its picture lacks that row.
 
 ## Rules that must always hold
 1. Every letter of my strand is drawn once, in strand order.
@@ -12,11 +15,29 @@ There are none.
 6. If letters, the backbone or rungs still overlap, the picture tells me where.
 7. Unless I ask for any letters, nothing but A, C, G, U, T and N is ever drawn as a letter of my strand.
 8. In a picture with no overlap, I can see every interlocked pair's arc.
+9. Whatever is written as text reads back as the same letters and the same pairs, given the same choice
+   of `--any-letters`.
+10. The same title, letters and pairs give the same picture, whichever form they came in.
+11. The round brackets that are written are exactly the pairs drawn as ladders.
 
 ## Other rules
-- The input is one text, with the letters first and the pairs after them, counted from 1. README.md
-  describes it.
-- A line may end with LF, CR LF or CR. A title takes its whole line, even a `#`.
+- The input is one text: letters with marks or listed pairs after them, BPSEQ, or CT. Its form is told
+  from the text alone. README.md describes each form, and how it's written.
+- In every form, a line may end with LF, CR LF or CR. A title takes the rest of its line, even a `#`,
+  after a `>` or after a CT heading's count. BPSEQ and CT have no `>` line.
+- The line after the letters is the marks if, without its energy, it has no digit and at least one of
+  `.([{<`. That's so even if it begins with a letter or a `>`.
+- Marks are refused for an unknown mark, then for a wrong count, then for the leftmost unmatched bracket.
+- Lines such as `Filename` are skipped only before BPSEQ rows. With `--any-letters`, a strand may still
+  begin with those words.
+- A CT heading that looks like a row, such as `9 A 5`, is still a heading, since row 1 follows it. The
+  fields that CT ignores needn't be numbers. A structure has at least one letter.
+- Each BPSEQ or CT structure in turn is refused for a malformed row or a stray letter, then for a wrong
+  count, which names the heading's line, then for a partner that's out of range or the letter itself.
+  Failing those in the whole file, the first row whose partner doesn't name it back is refused.
+- A mistake in any structure refuses the file, whichever is picked. `--pick` above the count exits with 1.
+- Written brackets take their kinds in order. Each takes a largest nested set of the pairs that are
+  left, with the same tie as the ladders. If 30 kinds aren't enough, nothing is written.
 - A pair that is listed twice, in either order, counts once.
 - If the list gives a letter two partners, the input is refused, and the message names the line.
 - If several nested sets are as large, the one that keeps the pair that opens earliest is drawn.
