@@ -5,28 +5,24 @@
 //     1 9
 //     2-8, (3, 7)
 import scan
+import ./lines { InvalidInput, Line }
 import ./strand { AlreadyPaired, Pair, Strand, are_bases }
 
 pub data Input { title: Text?, strand: Strand }
 
-pub data InvalidInput { line: Int, message: Text }
-
 const letter_set = ascii_set_where(byte => byte.is_letter())
-const base_set = ascii_set("ACGUTNacgutn")
 const digit_set = ascii_set("0123456789")
 
 pub fn parse(text: Str, any_letters: Bool = false) -> Input {
   claim if succeeds { result.strand.size() > 0 }
   claim if succeeds { any_letters or are_bases(result.strand.letters) }
 
-  // A line may end with LF, CR LF or CR.
-  with_line_feeds = text.replace("\r\n", "\n").replace("\r", "\n")
+  with_line_feeds = lines.with_line_feeds(text)
   var title: Text? = none, letters = "", pair_lines = List<(Int, Str)>()
-  for index, whole_line in with_line_feeds.trim_prefix("\u{feff}").lines() {
+  for Line { number: line, text: whole_line, content } in lines.split(with_line_feeds) {
     invariant any_letters or are_bases(letters)
 
-    line = index + 1
-    if whole_line.trim().strip_prefix(">") is some(name) {
+    if whole_line.strip_prefix(">") is some(name) {
       if title is not none or not letters.is_empty() {
         fail InvalidInput { line, message: "there can be one title, before the letters" }
       }
@@ -35,8 +31,6 @@ pub fn parse(text: Str, any_letters: Bool = false) -> Input {
       continue
     }
 
-    content = whole_line.cut('#').0.trim()
-    if content.is_empty() { continue }
     if pair_lines.is_empty() and letter_set.has(content[0]) {
       letters.add(parse_letters(content, line, any_letters))
     } else if letters.is_empty() {
@@ -63,12 +57,7 @@ fn parse_letters(content: Str, line: Int, any_letters: Bool) -> Text {
     fail InvalidInput { line, message: "expected only letters. Pairs go on lines of their own" }
   }
 
-  if not any_letters and letters.bytes.first_where(byte => not base_set.has(byte)) is some(stray) {
-    message = "\"{Char(stray)}\" isn't one of A, C, G, U, T or N. "
-      + "A title begins with >, and --any-letters allows other letters"
-    fail InvalidInput { line, message }
-  }
-
+  lines.check_bases(letters, line, any_letters)
   letters
 }
 

@@ -3,6 +3,7 @@ import io
 import system
 import ./drawing
 import ./input
+import ./lines { InvalidInput }
 import ./strand
 import ./svg
 import ./untangle
@@ -25,7 +26,7 @@ Options is cli.Cli {
 claim before io.save_or_print(target, _) { would_replace(out: target) returned false }
 claim never uses files except [files.read, io.save_or_print]
 
-type Failure = invalid(input.InvalidInput) | read_failed(Text) | write_failed(Text) | same_file
+type Failure = invalid(InvalidInput) | read_failed(Text) | write_failed(Text) | same_file
 
 // The input, and the file that it came from. A pipe or a terminal on standard input has none.
 data Source { bytes: List<u8>, file: io.Stat? }
@@ -52,7 +53,7 @@ fn run(options: Options) {
   }
 
   source = read_source(options.file) catch e { fail Failure.read_failed("{e}") }
-  parsed = input.parse(source.bytes.utf8_lossy(), options.any_letters) catch input.InvalidInput(e) {
+  parsed = input.parse(source.bytes.utf8_lossy(), options.any_letters) catch InvalidInput(e) {
     fail Failure.invalid(e)
   }
 

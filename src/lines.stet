@@ -1,0 +1,39 @@
+// What every form of input shares: its lines, its comments and the limit on letters.
+import ./strand { are_bases }
+
+pub data InvalidInput { line: Int, message: Text }
+
+// A line that has more than spaces and a comment.
+pub data Line {
+  number: Int,
+  text: Str,     // This has the comment too, since a title may hold a #.
+  content: Str,  // This doesn't.
+}
+
+const base_set = ascii_set("ACGUTNacgutn")
+
+// A line may end with LF, CR LF or CR.
+pub fn with_line_feeds(text: Str) -> Text { text.replace("\r\n", "\n").replace("\r", "\n") }
+
+// Splits text that `with_line_feeds` returned.
+pub fn split(text: Str) -> List<Line> {
+  var all = List<Line>()
+  for index, whole in text.trim_prefix("\u{feff}").lines() {
+    content = whole.cut('#').0.trim()
+    if not content.is_empty() {
+      all.push(Line { number: index + 1, text: whole.trim(), content })
+    }
+  }
+
+  all
+}
+
+pub fn check_bases(letters: Str, line: Int, any_letters: Bool) {
+  claim succeeds == (any_letters or are_bases(letters))
+
+  if not any_letters and letters.bytes.first_where(byte => not base_set.has(byte)) is some(stray) {
+    message = "\"{Char(stray)}\" isn't one of A, C, G, U, T or N. "
+      + "A title begins with >, and --any-letters allows other letters"
+    fail InvalidInput { line, message }
+  }
+}
