@@ -1,10 +1,12 @@
-// Reads the input: an optional title, the letters, and then the pairs, which count from 1.
+// Reads the input: an optional title, the letters, any marks, and then any pairs, which count
+// from 1.
 //
 //     > A hairpin
 //     GGGAAACCC   # The letters may take several lines.
-//     1 9
+//     (.......)
 //     2-8, (3, 7)
 import scan
+import ./brackets
 import ./lines { InvalidInput, Line }
 import ./strand { AlreadyPaired, Pair, Strand, are_bases }
 
@@ -18,20 +20,25 @@ pub fn parse(text: Str, any_letters: Bool = false) -> Input {
   claim if succeeds { any_letters or are_bases(result.strand.letters) }
 
   with_line_feeds = lines.with_line_feeds(text)
-  var title: Text? = none, letters = "", pair_lines = List<(Int, Str)>()
+  var title: Text? = none, letters = "", marked: Strand? = none, pair_lines = List<(Int, Str)>()
   for Line { number: line, text: whole_line, content } in lines.split(with_line_feeds) {
     invariant any_letters or are_bases(letters)
+    invariant if marked is some(strand) { strand.letters == letters }
 
-    if whole_line.strip_prefix(">") is some(name) {
+    is_past_letters = marked is not none or not pair_lines.is_empty()
+
+    // The marks are looked for first, since they may begin with a letter or a >.
+    if not letters.is_empty()
+        and not is_past_letters
+        and brackets.marks_in(content) is some(marks) {
+      marked = brackets.read(letters, marks, line)
+    } else if whole_line.strip_prefix(">") is some(name) {
       if title is not none or not letters.is_empty() {
         fail InvalidInput { line, message: "there can be one title, before the letters" }
       }
 
       title = name.trim()
-      continue
-    }
-
-    if pair_lines.is_empty() and letter_set.has(content[0]) {
+    } else if not is_past_letters and letter_set.has(content[0]) {
       letters.add(parse_letters(content, line, any_letters))
     } else if letters.is_empty() {
       fail InvalidInput { line, message: "expected the strand's letters" }
@@ -44,7 +51,7 @@ pub fn parse(text: Str, any_letters: Bool = false) -> Input {
     fail InvalidInput { line: 1, message: "expected the strand's letters" }
   }
 
-  var strand = Strand.new(letters)
+  var strand = marked else Strand.new(letters)
   for (line, content) in pair_lines { add_pairs(edit strand, content, line) }
   Input { title, strand }
 }

@@ -129,3 +129,33 @@ test "a second partner is refused, wherever it's listed" (seed: u64, size: u8, p
   lines.insert(rng.between(1, lines.size), "{each(left, right) + 1} {other + 1}")
   expect refusal_of(lines.join("\n")).contains("is already paired with")
 }
+
+test "the line after the letters may be their marks" {
+  marks = each("((.....))", "(( ... ..)) ( -1.20) # folded", "\n# folded\nA(.....)a", "<\{.....}>")
+  expect pairs_in("GGGA\nAACCC\n{marks}\n") == [(1, 9), (2, 8)]
+}
+
+test "a line of marks that are all letters is more of the strand, as it always was" {
+  expect parse("GGCC\nAAaa\n").strand.letters == "GGCCAAaa"
+}
+
+test "listed pairs may follow the marks, under the same rules" {
+  expect pairs_in("GGGAAACCC\n((.....))\n(3, 7) 9-1\n") == [(1, 9), (2, 8), (3, 7)]
+  expect refusal_of("GGGAAACCC\n((.....))\n3 8") == "3: position 8 is already paired with 2"
+}
+
+test "there's one line of marks, and the letters end there" {
+  expect refusal_of("GAC\n(.)\n{each("(.)", "GAC")}")
+    == "3: expected pairs of positions, such as 1 9 or 1-9"
+  expect refusal_of("GAC\n(.)\n> late") == "3: there can be one title, before the letters"
+  expect refusal_of("GAC\n(.\n)") == "2: expected 3 marks, one for each letter, but found 2"
+  expect refusal_of("(.)\nGAC") == "1: expected the strand's letters"
+}
+
+test "marks that begin with > aren't a title" {
+  expect refusal_of("GAC\n>.<") == "2: \">\" at position 1 has no partner"
+}
+
+test "a stray letter is reported ahead of a mistake in the marks" {
+  expect refusal_of("GXC\n(..").starts_with("1: \"X\" isn't one of")
+}

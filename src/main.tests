@@ -227,3 +227,23 @@ test "the last letter's number doesn't move back past the one before it" with sc
       == ["5′", "3′", "1", "10", "20", "30", "40", "50", "60"]
   })
 }
+
+fn refusal(message: Str) -> CommandResult {
+  CommandResult { exit_code: 1, stderr: "rnadraw: {message}\n" }
+}
+
+test "the leftmost unmatched bracket is refused" with scenarios {
+  with_tool(() => {
+    expect run_command("", input: ">A hairpin\nGGGAAACCC\n(((...))]\n")
+      == refusal("line 3: \"(\" at position 1 has no partner")
+  })
+}
+
+test "the kind of bracket doesn't decide what's a ladder" with scenarios {
+  with_tool(() => {
+    listed = run_command("", input: "GGGAAGGACCCAACC\n1-11 2-10 3-9 6-15 7-14\n")
+    expect viewer.view(listed.stdout).rungs.size == 3
+    marks = each("(((..[[.)))..]]", "[[[..((.]]]..))", "A\{<..ZZ.>}a..zz")
+    expect run_command("", input: "GGGAAGGACCCAACC\n{marks}\n") == listed
+  })
+}
