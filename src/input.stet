@@ -1,5 +1,5 @@
-// Reads the input: an optional title, the letters, any marks, and then any pairs, which count
-// from 1.
+// Reads the input, which is a table, or else an optional title, the letters, any marks, and then
+// any pairs, which count from 1.
 //
 //     > A hairpin
 //     GGGAAACCC   # The letters may take several lines.
@@ -9,6 +9,7 @@ import scan
 import ./brackets
 import ./lines { InvalidInput, Line }
 import ./strand { AlreadyPaired, Pair, Strand, are_bases }
+import ./tables
 
 pub data Input { title: Text?, strand: Strand }
 
@@ -20,8 +21,20 @@ pub fn parse(text: Str, any_letters: Bool = false) -> Input {
   claim if succeeds { any_letters or are_bases(result.strand.letters) }
 
   with_line_feeds = lines.with_line_feeds(text)
+  all = lines.split(with_line_feeds)
+  if tables.is_table(all) {
+    Input { title: none, strand: tables.read_bpseq(all, any_letters) }
+  } else {
+    parse_letters_first(all, any_letters)
+  }
+}
+
+fn parse_letters_first(all: [Line], any_letters: Bool) -> Input {
+  claim if succeeds { result.strand.size() > 0 }
+  claim if succeeds { any_letters or are_bases(result.strand.letters) }
+
   var title: Text? = none, letters = "", marked: Strand? = none, pair_lines = List<(Int, Str)>()
-  for Line { number: line, text: whole_line, content } in lines.split(with_line_feeds) {
+  for Line { number: line, text: whole_line, content } in all {
     invariant any_letters or are_bases(letters)
     invariant if marked is some(strand) { strand.letters == letters }
 
@@ -75,8 +88,8 @@ fn add_pairs(edit strand: Strand, content: Str, line: Int) {
   while scanner.skip_to_token() is not none {
     (first, second) = scan_pair(edit scanner)
       else fail InvalidInput { line, message: "expected pairs of positions, such as 1 9 or 1-9" }
-    one = parse_position(first, strand.size(), line)
-    other = parse_position(second, strand.size(), line)
+    one = lines.parse_position(first, strand.size(), line)
+    other = lines.parse_position(second, strand.size(), line)
     if one == other {
       fail InvalidInput { line, message: "position {one + 1} can't pair with itself" }
     }
@@ -99,11 +112,4 @@ fn scan_pair(edit scanner: scan.Scanner) -> (Text, Text)? {
 
   _ = scanner.eat_token(",")
   (first, second)
-}
-
-fn parse_position(digits: Str, strand_size: Size, line: Int) -> Size {
-  claim if succeeds { result < strand_size }
-
-  if digits.to_int() is some(number) and 1 <= number <= strand_size { return number - 1 }
-  fail InvalidInput { line, message: "position {digits} isn't between 1 and {strand_size}" }
 }

@@ -1,4 +1,4 @@
-// What every form of input shares: its lines, its comments and the limit on letters.
+// What every form of input shares: its lines and comments, its positions, and the limit on letters.
 import ./strand { are_bases }
 
 pub data InvalidInput { line: Int, message: Text }
@@ -36,4 +36,12 @@ pub fn check_bases(letters: Str, line: Int, any_letters: Bool) {
       + "A title begins with >, and --any-letters allows other letters"
     fail InvalidInput { line, message }
   }
+}
+
+// Returns the position counted from 0.
+pub fn parse_position(digits: Str, strand_size: Size, line: Int) -> Size {
+  claim if succeeds { result < strand_size }
+
+  if digits.to_int() is some(number) and 1 <= number <= strand_size { return number - 1 }
+  fail InvalidInput { line, message: "position {digits} isn't between 1 and {strand_size}" }
 }

@@ -247,3 +247,10 @@ test "the kind of bracket doesn't decide what's a ladder" with scenarios {
     expect run_command("", input: "GGGAAGGACCCAACC\n{marks}\n") == listed
   })
 }
+
+test "a row that isn't named back is refused" with scenarios {
+  with_tool(() => {
+    rows = "1 G 9\n2 G 8\n3 G 7\n4 A 0\n5 A 0\n6 A 0\n7 C 3\n8 C 0\n9 C 1\n"
+    expect run_command("", input: rows) == refusal("line 2: position 2 names 8, but 8 names 0")
+  })
+}

@@ -1,0 +1,69 @@
+// These tests go through `input.parse`, so that they also show which form a text is taken for.
+import ./input
+
+// The title, letters and pairs, or the mistake and its line.
+fn reading_of(text: Str, any_letters: Bool = false) -> Text {
+  parsed = input.parse(text, any_letters) catch e { return "{e.line}: {e.message}" }
+  title = if parsed.title is some(name) { ">{name}> " } else { "" }
+  pairs = parsed.strand.pairs().map(pair => " {pair.left + 1}-{pair.right + 1}")
+  "{title}{parsed.strand.letters}{pairs.join("")}"
+}
+
+const bad_bpseq_row = "expected a BPSEQ row: position, letter, and partner or 0"
+
+test "BPSEQ may have a preamble, comments, tabs and any line ending" {
+  preamble = each("", "Filename: a\n# 1 G 0\nOrganism: b c\n\nAccession Number: 1\nCitation\n")
+  text = "\u{feff}{preamble}  1\tG  3 # first\n\n2 a 0\n3 C 1"
+  expect reading_of(text.replace("\n", each("\n", "\r\n", "\r"))) == "GaC 1-3"
+}
+
+expect reading_of("1 G 0") == "G"
+
+test "a malformed BPSEQ row is refused, wherever it is" {
+  row = each("N A", "N A 0 0", "N AA 0", "N ? 0", "N Ç 0", "N A -1", "N A x", "N A 1.0", "N 0 0")
+  var rows: List<Text> = ["1 G 0", "2 A 0", "3 C 0"]
+  at = each(0..3)
+  rows[at] = row.replace("N", "{at + 1}")
+  expect reading_of(rows.join("\n")) == "{at + 1}: {bad_bpseq_row}"
+}
+
+test "only the opening lines are skipped, and only for the four words" {
+  expect reading_of("Filename: a\nSource: b\n1 G 0") == "2: {bad_bpseq_row}"
+  expect reading_of("1 G 0\nCitation: a\n2 C 0") == "2: {bad_bpseq_row}"
+}
+
+test "positions run 1, 2, 3 with no gap" {
+  expect reading_of("0 G 0\n1 C 0") == "1: expected position 1, but found 0"
+  expect reading_of("1 G 0\n1 C 0") == "2: expected position 2, but found 1"
+  expect reading_of("1 G 4\n2 A 0\n4 C 1") == "3: expected position 3, but found 4"
+}
+
+test "a partner is another letter of the strand" {
+  partner = each("3", "99999999999999999999")
+  expect reading_of("1 G 0\n2 C {partner}") == "2: position {partner} isn't between 1 and 2"
+  expect reading_of("1 G 0\n2 C 2") == "2: position 2 can't pair with itself"
+}
+
+test "the first row that isn't named back is refused, if nothing else is wrong" {
+  expect reading_of("1 G 0\n2 A 0\n3 C 1") == "3: position 3 names 1, but 1 names 0"
+  expect reading_of("1 G 3\n2 A 3\n3 C 2") == "1: position 1 names 3, but 3 names 2"
+  expect reading_of("1 G 2\n2 A 0\n3 C 3") == "3: position 3 can't pair with itself"
+  expect reading_of("1 G 2\n2 A 0\n3 C") == "3: {bad_bpseq_row}"
+}
+
+test "BPSEQ has the same limit on letters" {
+  expect reading_of("1 G 0\n2 x 0\n3 C").starts_with("2: \"x\" isn't one of A, C, G, U, T or N")
+  expect reading_of("1 G 0\n2 x 0", any_letters: true) == "Gx"
+}
+
+test "a strand that begins like a preamble is still a strand" {
+  word = each(preamble_words)
+  pairs = each("1 3", "1 , 3", "1 3 1 3", "1 3,1 3", "(.)" + ".".repeat(word.size - 3))
+  expect reading_of("{word}\n{pairs}", any_letters: true) == "{word} 1-3"
+}
+
+test "text that has no row keeps its old message" {
+  expect reading_of(each("1 9\n2 8", "1 9 2 8 3 7", "16S rRNA\nGAC", "2 hairpins\nGAC"))
+    == "1: expected the strand's letters"
+  expect reading_of("> A title\n1 G 0") == "2: expected the strand's letters"
+}
