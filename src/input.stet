@@ -23,7 +23,7 @@ pub fn parse(text: Str, any_letters: Bool = false) -> Input {
   with_line_feeds = lines.with_line_feeds(text)
   all = lines.split(with_line_feeds)
   if tables.is_table(all) {
-    Input { title: none, strand: tables.read_bpseq(all, any_letters) }
+    tables.read(all, any_letters)
   } else {
     parse_letters_first(all, any_letters)
   }

@@ -1,12 +1,23 @@
-// BPSEQ, which has a row for each letter: its position, the letter, and its partner or 0.
+// BPSEQ and CT, which have a row for each letter. A CT structure has a heading above its rows.
+//
+//                3 A title
+//     1 G 3      1 G 0 2 3 1
+//     2 A 0      2 A 1 3 0 2
+//     3 C 1      3 C 2 0 1 3
+import ./input { Input }
 import ./lines { InvalidInput, Line }
 import ./strand { Pair, Strand, are_bases }
+
+table Form | row: Str {
+  bpseq    | "a BPSEQ row: position, letter, and partner or 0"
+  ct       | "a CT row: position, letter, previous, next, partner or 0, and original number"
+}
 
 // A row's fields, as they were written.
 data Row { line: Int, position: Str, letter: Str, partner: Str }
 
 // Letters whose partners are in range, but may not name each other. Positions count from 0.
-data Listing { letters: Text, partners: List<Size?>, line_numbers: List<Int> }
+data Listing { title: Text?, letters: Text, partners: List<Size?>, line_numbers: List<Int> }
 
 const preamble_words: List<Text> = ["Filename", "Organism", "Accession", "Citation"]
 
@@ -30,15 +41,53 @@ pub fn is_table(all: [Line]) -> Bool {
   )
 }
 
-pub fn read_bpseq(all: [Line], any_letters: Bool) -> Strand {
-  claim if succeeds { any_letters or are_bases(result.letters) }
-
-  rows = read_rows(without_preamble(all), any_letters)
-  pair_up(listing_of(rows))
+// Goes by most of the lines, since a heading may look like a row of either form, and a malformed
+// row like one of the other. At least half of a CT file's lines are rows.
+fn form_of(all: [Line]) -> Form {
+  if without_preamble(all).size < all.size { return :bpseq }
+  if 2 * all.count(line => line.content.words().count() > 4) >= all.size { :ct } else { :bpseq }
 }
 
-fn row_in(line: Line) -> Row? {
-  [position, letter, partner] = line.content.words().list() else return none
+// Reads lines that `is_table` has accepted.
+pub fn read(all: [Line], any_letters: Bool) -> Input {
+  listing = match form_of(all) {
+    :bpseq => listing_of(none, read_rows(without_preamble(all), :bpseq, any_letters))
+    :ct => read_ct(all[0], all[1..], any_letters)
+  }
+
+  Input { title: listing.title, strand: pair_up(listing) }
+}
+
+fn first_field(line: Line) -> Str { line.content.words().first() else panic("a line is blank") }
+
+fn read_ct(heading: Line, body: [Line], any_letters: Bool) -> Listing {
+  count = first_field(heading)
+  if not is_number(count) {
+    message = "expected a CT heading: the count of letters, and then any title"
+    fail InvalidInput { line: heading.number, message }
+  }
+
+  rows = read_rows(body, :ct, any_letters)
+  if rows.is_empty() {
+    fail InvalidInput { line: heading.number, message: "the heading has no rows" }
+  }
+
+  if count.to_int() != rows.size {
+    message = "the heading's count is {count}, but it has {rows.size.with_noun("row")}"
+    fail InvalidInput { line: heading.number, message }
+  }
+
+  title = heading.text.trim_prefix(count).trim()
+  listing_of(if title.is_empty() { none } else { title }, rows)
+}
+
+fn row_in(line: Line, form: Form) -> Row? {
+  (position, letter, partner) = match (form, line.content.words().list()) {
+    (:bpseq, [position, letter, partner]) => (position, letter, partner)
+    (:ct, [position, letter, _, _, partner, _]) => (position, letter, partner)
+    else => return none
+  }
+
   if not (is_number(position)
       and letter.size == 1
       and letter[0].is_letter()
@@ -49,15 +98,15 @@ fn row_in(line: Line) -> Row? {
   Row { line: line.number, position, letter, partner }
 }
 
-fn read_rows(body: [Line], any_letters: Bool) -> List<Row> {
+fn read_rows(body: [Line], form: Form, any_letters: Bool) -> List<Row> {
   claim if succeeds {
     any_letters or every row in result { are_bases(row.letter) }
   }
 
   var rows = List<Row>()
   for index, line in body {
-    message = "expected a BPSEQ row: position, letter, and partner or 0"
-    row = row_in(line) else fail InvalidInput { line: line.number, message }
+    row = row_in(line, form)
+      else fail InvalidInput { line: line.number, message: "expected {form.row}" }
     if row.position.to_int() != index + 1 {
       fail InvalidInput {
         line: row.line,
@@ -72,14 +121,14 @@ fn read_rows(body: [Line], any_letters: Bool) -> List<Row> {
   rows
 }
 
-fn listing_of(rows: [Row]) -> Listing {
+fn listing_of(title: Str?, rows: [Row]) -> Listing {
   var letters = "", partners = List<Size?>()
   for at, row in rows {
     letters.add(row.letter)
     partners.push(partner_of(row, at, rows.size))
   }
 
-  Listing { letters, partners, line_numbers: rows.map(row => row.line) }
+  Listing { title, letters, partners, line_numbers: rows.map(row => row.line) }
 }
 
 fn partner_of(row: Row, at: Size, strand_size: Size) -> Size? {

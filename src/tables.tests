@@ -1,5 +1,4 @@
 // These tests go through `input.parse`, so that they also show which form a text is taken for.
-import ./input
 
 // The title, letters and pairs, or the mistake and its line.
 fn reading_of(text: Str, any_letters: Bool = false) -> Text {
@@ -66,4 +65,65 @@ test "text that has no row keeps its old message" {
   expect reading_of(each("1 9\n2 8", "1 9 2 8 3 7", "16S rRNA\nGAC", "2 hairpins\nGAC"))
     == "1: expected the strand's letters"
   expect reading_of("> A title\n1 G 0") == "2: expected the strand's letters"
+}
+
+const ct_rows = "1 G 0 2 3 1\n2 a 1 3 0 2\n3 C 2 0 1 3\n"
+
+const bad_ct_row =
+  "expected a CT row: position, letter, previous, next, partner or 0, and original number"
+
+test "CT may have comments, tabs and any line ending, and its title takes the rest of its line" {
+  text = "# first\n\n  3\t dG = -1.2  fold #1 \n 1\tG 0  2 3 1 # 1\n\n# 2\n2 a 1 3 0 2\n3 C 2 0 1 3"
+  expect reading_of(text.replace("\n", each("\n", "\r\n", "\r"))) == ">dG = -1.2  fold #1> GaC 1-3"
+  expect reading_of("3 \n{ct_rows}") == "GaC 1-3"
+}
+
+test "a heading that looks like something else is still a heading" {
+  title = each("G 0", "G 0 2 3 1", "2", "#1", "> a", "Filename", "(.)")
+  expect reading_of("3 {title}\n{ct_rows}") == ">{title}> GaC 1-3"
+  expect reading_of("1 {title}\n1 G 0 0 0 1") == ">{title}> G"
+}
+
+test "the third, fourth and sixth fields are ignored, so two strands are read as one" {
+  expect reading_of("4\n1 G 0 2 4 1\n2 G 1 0 3 2\n3 C 0 4 2 1\n4 C 3 0 1 2") == "GGCC 1-4 2-3"
+  expect reading_of("2\n1 G - 99 2 -5\n2 C ? x 1 27a") == "GC 1-2"
+}
+
+test "a malformed CT row is refused, wherever it is" {
+  row = each(
+    "N A 0",
+    "N A 0 0 0",
+    "N A 0 0 0 0 0",
+    "N AA 0 0 0 0",
+    "N A 0 0 x 0",
+    "x A 0 0 0 0",
+    "?",
+  )
+  var rows: List<Text> = ["1 G 0 2 0 1", "2 A 1 3 0 2", "3 C 2 0 0 3"]
+  at = each(0..3)
+  rows[at] = row.replace("N", "{at + 1}")
+  expect reading_of("3 A title\n{rows.join("\n")}") == "{at + 2}: {bad_ct_row}"
+}
+
+test "a heading with the wrong count is refused" {
+  count = each("0", "1", "2", "4", "99999999999999999999")
+  expect reading_of("# first\n{count} A title\n{ct_rows}")
+    == "2: the heading's count is {count}, but it has 3 rows"
+  expect reading_of("{count} A title of five words") == "1: the heading has no rows"
+  expect reading_of("3rd\n{ct_rows}")
+    == "1: expected a CT heading: the count of letters, and then any title"
+}
+
+test "a missing row is blamed, and not the partner that it puts out of range" {
+  expect reading_of("3\n1 G 0 2 3 1\n3 C 2 0 1 3") == "3: expected position 2, but found 3"
+  expect reading_of("3\n1 G 0 2 3 1\n2 A 1 3 0 2")
+    == "1: the heading's count is 3, but it has 2 rows"
+}
+
+test "CT's letters and partners have the same rules as BPSEQ's" {
+  expect reading_of("2\n1 G 0 2 3 1\n2 C 1 0 0 2") == "2: position 3 isn't between 1 and 2"
+  expect reading_of("2\n1 G 0 2 2 1\n2 C 1 0 2 2") == "3: position 2 can't pair with itself"
+  expect reading_of("2\n1 G 0 2 2 1\n2 C 1 0 0 2") == "2: position 1 names 2, but 2 names 0"
+  expect reading_of("1\n1 X 0 0 0 1").starts_with("2: \"X\" isn't one of A, C, G, U, T or N")
+  expect reading_of("1\n1 X 0 0 0 1", any_letters: true) == "X"
 }
