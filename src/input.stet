@@ -16,16 +16,22 @@ pub data Input { title: Text?, strand: Strand }
 const letter_set = ascii_set_where(byte => byte.is_letter())
 const digit_set = ascii_set("0123456789")
 
-pub fn parse(text: Str, any_letters: Bool = false) -> Input {
-  claim if succeeds { result.strand.size() > 0 }
-  claim if succeeds { any_letters or are_bases(result.strand.letters) }
+// Returns each structure. Only CT can have more than one.
+pub fn parse(text: Str, any_letters: Bool = false) -> List<Input> {
+  claim if succeeds {
+    every found in result { found.strand.size() > 0 }
+  }
+
+  claim if succeeds {
+    any_letters or every found in result { are_bases(found.strand.letters) }
+  }
 
   with_line_feeds = lines.with_line_feeds(text)
   all = lines.split(with_line_feeds)
   if tables.is_table(all) {
     tables.read(all, any_letters)
   } else {
-    parse_letters_first(all, any_letters)
+    [parse_letters_first(all, any_letters)]
   }
 }
 

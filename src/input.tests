@@ -1,8 +1,13 @@
 import random
 import ./samples
 
+fn parse_one(text: Str, any_letters: Bool = false) -> Input {
+  [parsed] = parse(text, any_letters) else panic("there isn't just one structure")
+  parsed
+}
+
 fn pairs_in(text: Str) -> List<(Int, Int)> {
-  parse(text).strand.pairs().map(pair => (pair.left + 1, pair.right + 1))
+  parse_one(text).strand.pairs().map(pair => (pair.left + 1, pair.right + 1))
 }
 
 fn refusal_of(text: Str) -> Text {
@@ -11,7 +16,7 @@ fn refusal_of(text: Str) -> Text {
 }
 
 test "a title, comments, and letters on several lines" {
-  parsed = parse("\u{feff}# first\r\n> Hairpin #1 \r\nGGG aaa # loop\r\n\r\nCCN\r\n1 9\r\n")
+  parsed = parse_one("\u{feff}# first\r\n> Hairpin #1 \r\nGGG aaa # loop\r\n\r\nCCN\r\n1 9\r\n")
   expect parsed.title == "Hairpin #1"
   expect parsed.strand.letters == "GGGaaaCCN"
   expect parsed.strand.pairs() == [Pair { left: 0, right: 8 }]
@@ -98,16 +103,16 @@ test "a strand that's written out is read back the same" (seed: u64, last: u8, p
   for _ in 0..=last { letters += "{Char(alphabet[rng.below(alphabet.size)])}" }
 
   sample = samples.scrambled(letters.size, pair_count, seed)
-  expect parse(samples.to_input(sample)).strand == sample
+  expect parse_one(samples.to_input(sample)).strand == sample
 
-  read_back = parse(written_freely(letters, sample.pairs(), edit rng), any_letters: true).strand
+  read_back = parse_one(written_freely(letters, sample.pairs(), edit rng), any_letters: true).strand
   expect read_back.letters == letters
   expect read_back.partners == sample.partners
 }
 
 // The strand and its title, or the mistake and its line.
 fn reading_of(text: Str) -> Text {
-  parsed = parse(text) catch e { return "{e.line}: {e.message}" }
+  parsed = parse_one(text) catch e { return "{e.line}: {e.message}" }
   "{parsed.title else ""}\n{samples.to_input(parsed.strand)}"
 }
 
@@ -136,7 +141,7 @@ test "the line after the letters may be their marks" {
 }
 
 test "a line of marks that are all letters is more of the strand, as it always was" {
-  expect parse("GGCC\nAAaa\n").strand.letters == "GGCCAAaa"
+  expect parse_one("GGCC\nAAaa\n").strand.letters == "GGCCAAaa"
 }
 
 test "listed pairs may follow the marks, under the same rules" {

@@ -16,17 +16,25 @@ data Options {
   max_growth: untangle.Growth = 100,  // enlarge a loop to at most N times its natural size
   no_untangle: Bool,                  // leave every loop as it is, even if branches collide
   any_letters: Bool,                  // allow all of A to Z, and not just A, C, G, U, T and N
+  pick: Ordinal?,                     // use the Nth structure of a CT file, and not the first
 }
 
+type Ordinal = Int where it >= 1
+
 Options is cli.Cli {
-  file as "FILE", out as "-o --out SVG", max_growth as "--max-growth N"
+  file as "FILE", out as "-o --out SVG", max_growth as "--max-growth N", pick as "--pick N"
 }
 
 // The picture is the only thing that's written, and only once it's known not to replace the input.
 claim before io.save_or_print(target, _) { would_replace(out: target) returned false }
 claim never uses files except [files.read, io.save_or_print]
 
-type Failure = invalid(InvalidInput) | read_failed(Text) | write_failed(Text) | same_file
+type Failure =
+  | invalid(InvalidInput)
+  | too_few_structures(Size)
+  | read_failed(Text)
+  | write_failed(Text)
+  | same_file
 
 // The input, and the file that it came from. A pipe or a terminal on standard input has none.
 data Source { bytes: List<u8>, file: io.Stat? }
@@ -53,12 +61,18 @@ fn run(options: Options) {
   }
 
   source = read_source(options.file) catch e { fail Failure.read_failed("{e}") }
-  parsed = input.parse(source.bytes.utf8_lossy(), options.any_letters) catch InvalidInput(e) {
+  structures = input.parse(source.bytes.utf8_lossy(), options.any_letters) catch InvalidInput(e) {
     fail Failure.invalid(e)
   }
 
+  parsed =
+    structures.get((options.pick else 1) - 1) else fail Failure.too_few_structures(structures.size)
   out = options.out?.path()
   if would_replace(source, out) { fail Failure.same_file }
+
+  if options.pick is none and structures.size > 1 {
+    io.print_error("rnadraw: using structure 1 of {structures.size}")
+  }
 
   picture = drawing.draw(parsed.strand, if options.no_untangle { none } else { options.max_growth })
   text = svg.render(picture, parsed.title)
@@ -78,6 +92,8 @@ fn main() -> u8 {
   run(options) catch failure {
     return match failure {
       :invalid(mistake) => report(1, "line {mistake.line}: {mistake.message}")
+      :too_few_structures(count) =>
+        report(1, "--pick is too high: the input has {count.with_noun("structure")}")
       :read_failed(message) => report(2, message)
       :same_file => report(2, "the picture would replace the input")
       :write_failed(message) => report(3, "can't write the picture: {message}")

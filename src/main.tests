@@ -108,7 +108,7 @@ const trna: Str = embed "../examples/trna.txt"
 const crowded: Str = embed "../examples/crowded.txt"
 
 test "the pictures of the examples keep the rules" with scenarios {
-  audit_command(input.parse(each(trna, crowded)).strand, each(Untangling.all))
+  audit_command(input.parse(each(trna, crowded))[0].strand, each(Untangling.all))
 }
 
 test "the picture of a curl keeps the rules" with scenarios {
@@ -120,7 +120,7 @@ test "ink that touches only at a letter's outline is reported" with scenarios {
 }
 
 test "any letter is shown as it was written" with scenarios {
-  sample = input.parse("gGaNxZtTcC\n1-10 2-9 4-7 5-8", any_letters: true).strand
+  sample = input.parse("gGaNxZtTcC\n1-10 2-9 4-7 5-8", any_letters: true)[0].strand
   audit_command(sample, :usual, "--any-letters")
 }
 
@@ -252,5 +252,61 @@ test "a row that isn't named back is refused" with scenarios {
   with_tool(() => {
     rows = "1 G 9\n2 G 8\n3 G 7\n4 A 0\n5 A 0\n6 A 0\n7 C 3\n8 C 0\n9 C 1\n"
     expect run_command("", input: rows) == refusal("line 2: position 2 names 8, but 8 names 0")
+  })
+}
+
+const folds = """
+      9  ENERGY = -1.2  fold #1
+      1 G\t   0    2    9  101
+      2 G\t   1    3    8  102
+      3 G\t   2    4    7  103
+      4 A\t   3    5    0  104
+      5 A\t   4    6    0  105
+      6 A\t   5    7    0  106
+      7 C\t   6    8    3  107
+      8 C\t   7    9    2  108
+      9 C\t   8    0    1  109
+
+      9  ENERGY = -0.4  fold #2
+      1 G\t   0    2    8  101
+      2 G\t   1    3    7  102
+      3 G\t   2    4    0  103
+      4 A\t   3    5    0  104
+      5 A\t   4    6    0  105
+      6 A\t   5    7    0  106
+      7 C\t   6    8    2  107
+      8 C\t   7    9    1  108
+      9 C\t   8    0    0  109
+
+  """
+
+const used_first = "rnadraw: using structure 1 of 2\n"
+
+test "the first structure is used with a note, or the one that's picked without" with scenarios {
+  with_tool(() => {
+    first = run_command("", input: ">ENERGY = -1.2  fold #1\n{hairpin}")
+    second = run_command("", input: ">ENERGY = -0.4  fold #2\nGGGAAACCC\n1-8 2-7\n")
+    expect run_command("", input: folds)
+      == CommandResult { stdout: first.stdout, stderr: used_first }
+    expect run_command("--pick 1", input: folds) == first
+    expect run_command("--pick 2", input: folds) == second
+    expect run_command("in --pick 1") == run_command("in")
+  })
+}
+
+test "a structure that isn't there can't be picked" with scenarios {
+  with_tool(() => {
+    expect run_command("--pick 3 -o old.svg", input: folds)
+      == refusal("--pick is too high: the input has 2 structures")
+    expect run_command("in --pick 2") == refusal("--pick is too high: the input has 1 structure")
+    for wrong in ["0", "-1", "x"] { expect run_command("in --pick {wrong}").exit_code == 2 }
+    expect read_file("old.svg") == "old"
+  })
+}
+
+test "a mistake in a structure that isn't used still refuses the file" with scenarios {
+  with_tool(() => {
+    expect run_command(each("", "--pick 1"), input: folds.replace("9    1  108", "9    0  108"))
+      == refusal("line 13: position 1 names 8, but 8 names 0")
   })
 }

@@ -49,16 +49,43 @@ fn form_of(all: [Line]) -> Form {
 }
 
 // Reads lines that `is_table` has accepted.
-pub fn read(all: [Line], any_letters: Bool) -> Input {
-  listing = match form_of(all) {
-    :bpseq => listing_of(none, read_rows(without_preamble(all), :bpseq, any_letters))
-    :ct => read_ct(all[0], all[1..], any_letters)
+pub fn read(all: [Line], any_letters: Bool) -> List<Input> {
+  listings: List<Listing> = match form_of(all) {
+    :bpseq => [listing_of(none, read_rows(without_preamble(all), :bpseq, any_letters))]
+    :ct => read_ct_file(all, any_letters)
   }
 
-  Input { title: listing.title, strand: pair_up(listing) }
+  listings.map(listing => Input { title: listing.title, strand: pair_up(listing) })
 }
 
 fn first_field(line: Line) -> Str { line.content.words().first() else panic("a line is blank") }
+
+fn read_ct_file(all: [Line], any_letters: Bool) -> List<Listing> {
+  var listings = List<Listing>(), rest = all
+  while not rest.is_empty() {
+    end = next_heading(rest)
+    listings.push(read_ct(rest[0], rest[1..end], any_letters))
+    rest = rest[end..]
+  }
+
+  listings
+}
+
+// Returns where the first structure ends. Any two of three signs make a heading, because each can
+// mislead: a count may be wrong, a title may look like a row, and a row may be malformed.
+fn next_heading(all: [Line]) -> Size {
+  count = first_field(all[0]).to_int()
+  for at in 1..all.size {
+    signs = [
+      count is some(rows) and at > rows,
+      row_in(all[at], :ct) is none,
+      at + 1 < all.size and row_in(all[at + 1], :ct)?.position.to_int() == 1,
+    ]
+    if is_number(first_field(all[at])) and signs.count(sign => sign) >= 2 { return at }
+  }
+
+  all.size
+}
 
 fn read_ct(heading: Line, body: [Line], any_letters: Bool) -> Listing {
   count = first_field(heading)

@@ -1,8 +1,12 @@
 // These tests go through `input.parse`, so that they also show which form a text is taken for.
 
-// The title, letters and pairs, or the mistake and its line.
+// Each structure's title, letters and pairs, or the mistake and its line.
 fn reading_of(text: Str, any_letters: Bool = false) -> Text {
-  parsed = input.parse(text, any_letters) catch e { return "{e.line}: {e.message}" }
+  structures = input.parse(text, any_letters) catch e { return "{e.line}: {e.message}" }
+  structures.map(parsed => summary(parsed)).join("; ")
+}
+
+fn summary(parsed: Input) -> Text {
   title = if parsed.title is some(name) { ">{name}> " } else { "" }
   pairs = parsed.strand.pairs().map(pair => " {pair.left + 1}-{pair.right + 1}")
   "{title}{parsed.strand.letters}{pairs.join("")}"
@@ -126,4 +130,39 @@ test "CT's letters and partners have the same rules as BPSEQ's" {
   expect reading_of("2\n1 G 0 2 2 1\n2 C 1 0 0 2") == "2: position 1 names 2, but 2 names 0"
   expect reading_of("1\n1 X 0 0 0 1").starts_with("2: \"X\" isn't one of A, C, G, U, T or N")
   expect reading_of("1\n1 X 0 0 0 1", any_letters: true) == "X"
+}
+
+test "a CT file may hold several structures, whatever their headings look like" {
+  title = each("A", "G 0", "G 0 0 0 1", "A hairpin with 1 pair")
+  three = "3 {title}\n{ct_rows}"
+  one = "1 {title}\n1 U 0 0 0 1\n"
+  expect reading_of(three + one + one + three)
+    == ">{title}> GaC 1-3; >{title}> U; >{title}> U; >{title}> GaC 1-3"
+}
+
+test "a wrong count is blamed on its own heading, in any structure" {
+  var counts = [3, 3, 3]
+  (at, wrong) = (each(0..3), each(0, 2, 4, 7))
+  counts[at] = wrong
+  title = each("", "ENERGY = -1.2 fold #1")
+  expect reading_of(counts.map(count => "{count} {title}\n{ct_rows}").join(""))
+    == "{4 * at + 1}: the heading's count is {wrong}, but it has 3 rows"
+}
+
+test "a damaged row isn't taken for the next heading" {
+  var all = "3\n{ct_rows}3\n{ct_rows}".lines().map(line => "{line}")
+  at = each(1, 2, 3, 5, 6, 7)
+  all[at] = each("{at % 4} A", "9 A 0 0 0 0", "{if at % 4 == 1 { 2 } else { 1 }} A 0 0 0 0")
+  expect reading_of(all.join("\n")).starts_with("{at + 1}: expected ")
+}
+
+test "nothing but another structure may follow the rows" {
+  expect reading_of("3\n{ct_rows}3 A title") == "5: the heading has no rows"
+  expect reading_of("3\n{ct_rows}The end") == "5: {bad_ct_row}"
+  expect reading_of("3\n{ct_rows}{ct_rows}") == "5: expected position 4, but found 1"
+}
+
+test "a row that isn't named back comes after the other mistakes of every structure" {
+  expect reading_of("2\n1 G 0 2 2 1\n2 C 1 0 0 2\n1\n1 G 0 0 1 1")
+    == "5: position 1 can't pair with itself"
 }
