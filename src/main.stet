@@ -2,30 +2,39 @@ import cli
 import io
 import system
 import ./drawing
-import ./input
+import ./input { Input }
 import ./lines { InvalidInput }
+import ./overlaps { Overlap }
 import ./strand
 import ./svg
+import ./tables
 import ./untangle
 
-// Draws an RNA strand as an SVG picture. FILE, or standard input, has the strand's letters, and
-// then lines of positions that pair up, such as "1 72".
+// Draws an RNA strand as an SVG picture, or writes it as text. FILE, or standard input, is BPSEQ or
+// CT, or has the strand's letters, and then dot-bracket marks or pairs of positions, such as "1
+// 72".
 data Options {
   file: cli.File?,
-  out: cli.File?,                     // save the picture here, and don't print it
+  out: cli.File?,                     // save the output here, and don't print it
+  to: Format = :svg,                  // write the picture, or text in one of these forms
   max_growth: untangle.Growth = 100,  // enlarge a loop to at most N times its natural size
   no_untangle: Bool,                  // leave every loop as it is, even if branches collide
   any_letters: Bool,                  // allow all of A to Z, and not just A, C, G, U, T and N
   pick: Ordinal?,                     // use the Nth structure of a CT file, and not the first
 }
 
+type Format = svg | ct | bpseq
 type Ordinal = Int where it >= 1
 
 Options is cli.Cli {
-  file as "FILE", out as "-o --out SVG", max_growth as "--max-growth N", pick as "--pick N"
+  file as "FILE",
+  out as "-o --out FILE",
+  to as "--to",
+  max_growth as "--max-growth N",
+  pick as "--pick N"
 }
 
-// The picture is the only thing that's written, and only once it's known not to replace the input.
+// The output is the only thing that's written, and only once it's known not to replace the input.
 claim before io.save_or_print(target, _) { would_replace(out: target) returned false }
 claim never uses files except [files.read, io.save_or_print]
 
@@ -38,6 +47,9 @@ type Failure =
 
 // The input, and the file that it came from. A pipe or a terminal on standard input has none.
 data Source { bytes: List<u8>, file: io.Stat? }
+
+// Only a picture has overlaps.
+data Output { text: Text, overlaps: List<Overlap> = [] }
 
 fn read_source(file: cli.File?) -> Source {
   if file is some(named) {
@@ -74,12 +86,25 @@ fn run(options: Options) {
     io.print_error("rnadraw: using structure 1 of {structures.size}")
   }
 
-  picture = drawing.draw(parsed.strand, if options.no_untangle { none } else { options.max_growth })
-  text = svg.render(picture, parsed.title)
-  io.save_or_print(out, add => add(text)) catch e { fail Failure.write_failed("{e}") }
+  output = convert(parsed, options)
+  io.save_or_print(out, add => add(output.text)) catch e { fail Failure.write_failed("{e}") }
 
-  for overlap in picture.overlaps {
+  for overlap in output.overlaps {
     io.print_error("rnadraw: overlap remains at {overlap.positions()}")
+  }
+}
+
+fn convert(parsed: Input, options: Options) -> Output {
+  proved require parsed.strand.size() > 0
+
+  match options.to {
+    :svg => {
+      growth = if options.no_untangle { none } else { options.max_growth }
+      picture = drawing.draw(parsed.strand, growth)
+      Output { text: svg.render(picture, parsed.title), overlaps: picture.overlaps }
+    }
+    :ct => Output { text: tables.to_ct(parsed.strand, parsed.title) }
+    :bpseq => Output { text: tables.to_bpseq(parsed.strand) }
   }
 }
 

@@ -310,3 +310,54 @@ test "a mistake in a structure that isn't used still refuses the file" with scen
       == refusal("line 13: position 1 names 8, but 8 names 0")
   })
 }
+
+test "dot-bracket is written as CT" with scenarios {
+  with_tool(() => {
+    ct = """
+      9 A hairpin
+      1 G 0 2 9 1
+      2 G 1 3 8 2
+      3 G 2 4 7 3
+      4 A 3 5 0 4
+      5 A 4 6 0 5
+      6 a 5 7 0 6
+      7 C 6 8 3 7
+      8 C 7 9 2 8
+      9 C 8 0 1 9
+
+      """
+    expect run_command("--to ct", input: ">A hairpin\nGGGAAaCCC\n(((...))) ( -1.20)\n")
+      == CommandResult { stdout: ct }
+    expect run_command("--to ct", input: each("g", ">\ng"))
+      == CommandResult { stdout: "1\n1 g 0 0 0 1\n" }
+  })
+}
+
+test "the picked structure is written as BPSEQ" with scenarios {
+  with_tool(() => {
+    scenarios.write_file("folds.txt", folds)
+    expect run_command("folds.txt --pick 2 --to bpseq")
+      == CommandResult { stdout: "1 G 8\n2 G 7\n3 G 0\n4 A 0\n5 A 0\n6 A 0\n7 C 2\n8 C 1\n9 C 0\n" }
+  })
+}
+
+test "--to svg is the default, and an unknown form is a wrong option" with scenarios {
+  with_tool(() => {
+    expect run_command("in --to svg") == run_command("in")
+    refused = run_command("in --to {each("png", "CT")}")
+    expect refused.exit_code == 2 and refused.stdout == ""
+  })
+}
+
+const text_formats: List<Text> = ["ct", "bpseq"]
+
+test "text is saved as a picture is, and reports no overlaps" with scenarios {
+  with_tool(() => {
+    to = "--to {each(text_formats)}"
+    curl = samples.to_input(samples.from_brackets(samples.curl))
+    expect run_command("{to} --no-untangle -o new.txt", input: curl) == CommandResult {}
+    expect read_file("new.txt") == run_command(to, input: curl).stdout
+    expect run_command("in {to} -o ./in").exit_code == 2 and read_file("in") == hairpin
+    expect run_command("in {to} -o missing/new.txt").exit_code == 3
+  })
+}

@@ -175,7 +175,7 @@ fn pair_up(listing: Listing) -> Strand {
   for at, named in listing.partners {
     partner = named else continue
     if listing.partners[partner] != at {
-      named_back = (listing.partners[partner] else -1) + 1
+      named_back = partner_number(listing.partners[partner])
       message = "position {at + 1} names {partner + 1}, but {partner + 1} names {named_back}"
       fail InvalidInput { line: listing.line_numbers[at], message }
     }
@@ -186,4 +186,32 @@ fn pair_up(listing: Listing) -> Strand {
   }
 
   strand
+}
+
+// Counts from 1, with 0 for no partner.
+fn partner_number(partner: Size?) -> Int {
+  if partner is some(at) { at + 1 } else { 0 }
+}
+
+pub fn to_bpseq(strand: Strand) -> Text {
+  var text = ""
+  for at, partner in strand.partners {
+    text.add("{at + 1} {Char(strand.letters[at])} {partner_number(partner)}\n")
+  }
+
+  text
+}
+
+pub fn to_ct(strand: Strand, title: Str?) -> Text {
+  var text = "{strand.size()}"
+  if title is some(name) and not name.is_empty() { text.add(" {name}") }
+  text.add("\n")
+  for at, partner in strand.partners {
+    position = at + 1
+    next = if position < strand.size() { position + 1 } else { 0 }
+    letter = Char(strand.letters[at])
+    text.add("{position} {letter} {position - 1} {next} {partner_number(partner)} {position}\n")
+  }
+
+  text
 }
