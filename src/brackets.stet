@@ -3,7 +3,11 @@
 //     GGGAAGGACCCAACC
 //     (((..[[.)))..]] ( -1.20)
 import ./lines { InvalidInput }
+import ./nesting
 import ./strand { Pair, Strand }
+
+// Some pairs were left over when every kind of bracket had been used.
+pub data TooFewKinds {}
 
 // The kinds of bracket, in order.
 const openers: Str = "([\{<ABCDEFGHIJKLMNOPQRSTUVWXYZ"
@@ -59,4 +63,27 @@ fn check_marks(marks: Str, strand_size: Size, line: Int) {
       "expected {strand_size.with_noun("mark")}, one for each letter, but found {marks.size}"
     fail InvalidInput { line, message }
   }
+}
+
+pub fn to_text(strand: Strand, title: Str?) -> Text {
+  heading = if title is some(name) { ">{name}\n" } else { "" }
+  marks = marks_of(strand).into_text() else panic("a mark isn't ASCII")
+  "{heading}{strand.letters}\n{marks}\n"
+}
+
+// Each kind in turn takes a largest nested set of the pairs that are left, as the ladders do.
+pub fn marks_of(strand: Strand) -> List<u8> {
+  var marks = List<u8>.filled(strand.size(), '.'), unmarked = strand
+  for kind in 0..openers.size {
+    split = nesting.split(unmarked)
+    for pair in split.nested {
+      marks[pair.left] = openers[kind]
+      marks[pair.right] = closers[kind]
+      unmarked.remove(pair)
+    }
+
+    if split.interlocked.is_empty() { return marks }
+  }
+
+  fail TooFewKinds {}
 }

@@ -1,6 +1,7 @@
 import cli
 import io
 import system
+import ./brackets
 import ./drawing
 import ./input { Input }
 import ./lines { InvalidInput }
@@ -23,7 +24,7 @@ data Options {
   pick: Ordinal?,                     // use the Nth structure of a CT file, and not the first
 }
 
-type Format = svg | ct | bpseq
+type Format = svg | brackets | ct | bpseq
 type Ordinal = Int where it >= 1
 
 Options is cli.Cli {
@@ -41,6 +42,7 @@ claim never uses files except [files.read, io.save_or_print]
 type Failure =
   | invalid(InvalidInput)
   | too_few_structures(Size)
+  | too_few_kinds
   | read_failed(Text)
   | write_failed(Text)
   | same_file
@@ -103,6 +105,10 @@ fn convert(parsed: Input, options: Options) -> Output {
       picture = drawing.draw(parsed.strand, growth)
       Output { text: svg.render(picture, parsed.title), overlaps: picture.overlaps }
     }
+    :brackets => {
+      text = brackets.to_text(parsed.strand, parsed.title) catch _ { fail Failure.too_few_kinds }
+      Output { text }
+    }
     :ct => Output { text: tables.to_ct(parsed.strand, parsed.title) }
     :bpseq => Output { text: tables.to_bpseq(parsed.strand) }
   }
@@ -119,6 +125,7 @@ fn main() -> u8 {
       :invalid(mistake) => report(1, "line {mistake.line}: {mistake.message}")
       :too_few_structures(count) =>
         report(1, "--pick is too high: the input has {count.with_noun("structure")}")
+      :too_few_kinds => report(1, "30 kinds of bracket aren't enough for these pairs. Try --to ct")
       :read_failed(message) => report(2, message)
       :same_file => report(2, "the picture would replace the input")
       :write_failed(message) => report(3, "can't write the picture: {message}")

@@ -349,7 +349,7 @@ test "--to svg is the default, and an unknown form is a wrong option" with scena
   })
 }
 
-const text_formats: List<Text> = ["ct", "bpseq"]
+const text_formats: List<Text> = ["brackets", "ct", "bpseq"]
 
 test "text is saved as a picture is, and reports no overlaps" with scenarios {
   with_tool(() => {
@@ -359,5 +359,77 @@ test "text is saved as a picture is, and reports no overlaps" with scenarios {
     expect read_file("new.txt") == run_command(to, input: curl).stdout
     expect run_command("in {to} -o ./in").exit_code == 2 and read_file("in") == hairpin
     expect run_command("in {to} -o missing/new.txt").exit_code == 3
+  })
+}
+
+test "the round brackets that are written are the ladders, and not those that were read"
+    with scenarios {
+  with_tool(() => {
+    letters = "GGCGCAGUGGGCUAGCGCCACUCAAAAGGCCCAU"
+    knot = "> H-type pseudoknot\n{letters}\n(((((..[[[[[[.)))))........]]]]]].\n14-24   # added by hand\n"
+    expect run_command("--to brackets", input: knot) == CommandResult {
+      stdout: ">H-type pseudoknot\n{letters}\n[[[[[..(((((((]]]]]....)...)))))).\n",
+    }
+  })
+}
+
+test "a CT file's first structure is written as brackets, with its title" with scenarios {
+  with_tool(() => {
+    scenarios.write_file("folds.txt", folds)
+    expect run_command("folds.txt --to brackets") == CommandResult {
+      stdout: ">ENERGY = -1.2  fold #1\nGGGAAACCC\n(((...)))\n",
+      stderr: used_first,
+    }
+  })
+}
+
+const five_kinds = """
+  Filename: knot.bpseq
+  Organism: none
+  Accession Number: X00000
+  Citation and related information
+  # five kinds
+  1 A 10
+  2 G 12
+  3 G 11
+  4 C 14
+  5 C 13
+  6 G 16
+  7 G 15
+  8 C 18
+  9 C 17
+  10 U 1
+  11 C 3
+  12 C 2
+  13 G 5
+  14 G 4
+  15 C 7
+  16 C 6
+  17 G 9
+  18 G 8
+
+  """
+
+test "BPSEQ is written as brackets of five kinds" with scenarios {
+  with_tool(() => {
+    expect run_command("--to brackets", input: five_kinds)
+      == CommandResult { stdout: "AGGCCGGCCUCCGGCCGG\nA(([[\{\{<<a))]]}}>>\n" }
+  })
+}
+
+// Each of the pairs crosses all the others.
+fn all_crossing(count: Size) -> Text {
+  pairs = List.filled_by(count, at => "{at + 1}-{at + 1 + count}")
+  "{"G".repeat(count)}{"C".repeat(count)}\n{pairs.join(" ")}\n"
+}
+
+test "30 kinds of bracket are written, and if more are needed nothing is" with scenarios {
+  with_tool(() => {
+    expect run_command("--to brackets", input: all_crossing(30)).stdout.lines()[1]
+      == "([\{<ABCDEFGHIJKLMNOPQRSTUVWXYZ)]}>abcdefghijklmnopqrstuvwxyz"
+    expect run_command(each("--to brackets", "--to brackets -o old.svg"), input: all_crossing(31))
+      == refusal("30 kinds of bracket aren't enough for these pairs. Try --to ct")
+    expect read_file("old.svg") == "old"
+    expect run_command("--to ct", input: all_crossing(31)).exit_code == 0
   })
 }

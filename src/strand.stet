@@ -59,6 +59,13 @@ pub fn Strand.add(edit self, pair: Pair) {
   @partners[pair.right] = pair.left
 }
 
+pub fn Strand.remove(edit self, pair: Pair) {
+  require pair.right < @size(), @partners[pair.left] == pair.right
+
+  @partners[pair.left] = none
+  @partners[pair.right] = none
+}
+
 // Returns each pair once, in the order in which they open.
 pub fn Strand.pairs(self) -> List<Pair> {
   claim every pair: Pair { result.has(pair) == @has(pair) }
