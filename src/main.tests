@@ -1,4 +1,5 @@
 // These tests run the real main on a simulated machine.
+import random
 import server/scenarios { CommandResult, check_all_or_nothing, read_file, run_command }
 import ./audit
 import ./samples { Family }
@@ -431,5 +432,80 @@ test "30 kinds of bracket are written, and if more are needed nothing is" with s
       == refusal("30 kinds of bracket aren't enough for these pairs. Try --to ct")
     expect read_file("old.svg") == "old"
     expect run_command("--to ct", input: all_crossing(31)).exit_code == 0
+  })
+}
+
+// Each could make a CT heading look like something else.
+const awkward_titles: List<Text> = ["G 0", "G 0 0 0 1", "2", "#1  a\tb", "> é", "(.)", "Citation"]
+
+fn printed_by(arguments: Str, text: Str) -> Text {
+  printed = run_command(arguments, input: text)
+  expect printed.exit_code == 0
+  printed.stdout
+}
+
+test "whatever is written as text reads back the same" (
+  seed: u64,
+  last: u8,
+  pair_count: u8,
+  any_letters: Bool,
+) with scenarios {
+  var rng = random.new(seed), letters = ""
+  allowed = if any_letters { "ABCDEFGHIJKLMNOPQRSTUVWXYZ" } else { "ACGUTN" }
+  choices = allowed + allowed.lower_ascii()
+  for _ in 0..=last { letters += "{Char(choices[rng.below(choices.size)])}" }
+
+  var sample = Strand.new(letters)
+  for pair in samples.scrambled(letters.size, pair_count, seed).pairs() { sample.add(pair) }
+  heading = if rng.chance(0.5) { ">{awkward_titles[rng.below(awkward_titles.size)]}\n" } else { "" }
+  option = if any_letters { "--any-letters" } else { "" }
+  with_tool(() => {
+    for format in text_formats {
+      written = printed_by("--to {format} {option}", heading + samples.to_input(sample))
+      expect input.parse(written, any_letters).map(found => found.strand) == [sample]
+    }
+  })
+}
+
+test "a strand that looks like something else reads back the same" with scenarios {
+  with_tool(() => {
+    heading = each([""] + awkward_titles.map(title => ">{title}\n"))
+    for body in ["G", "GC\n1 2", "Filename", "Citation\n1-8 2-3", all_crossing(30)] {
+      original = heading + body
+      sample = input.parse(original, any_letters: true)[0].strand
+      for format in text_formats {
+        written = printed_by("--to {format} --any-letters", original)
+        expect input.parse(written, any_letters: true).map(found => found.strand) == [sample]
+      }
+    }
+  })
+}
+
+test "the picture is the same, whichever form the strand came in" (size: u8, seed: u64)
+    with scenarios {
+  untitled = samples.to_input(samples.knotted(Int(size) / 2 + 20, seed))
+  titled = ">{awkward_titles[Int(size) % awkward_titles.size]}\n{untitled}"
+  with_tool(() => {
+    for format in text_formats {
+      listed = if format == "bpseq" { untitled } else { titled }
+      expect run_command("", input: printed_by("--to {format}", listed))
+        == run_command("", input: listed)
+    }
+  })
+}
+
+test "the round brackets that are written are the picture's rungs" (last: u8, pairs: u8, seed: u64)
+    with scenarios {
+  listed = samples.to_input(samples.scrambled(Int(last) / 4 + 1, pairs, seed))
+  with_tool(() => {
+    picture = viewer.view(printed_by("", listed))
+    marks = printed_by("--to brackets", listed).lines()[1]
+    round = marks.char_list().map(mark => if mark is '(' | ')' { "{mark}" } else { "." }).join("")
+    joins = samples.from_brackets(round).pairs().map(pair => viewer.Line {
+      from: picture.letters[pair.left].at,
+      to: picture.letters[pair.right].at,
+    })
+
+    expect joins.size == picture.rungs.size and joins.all(join => picture.rungs.has(join))
   })
 }

@@ -57,3 +57,8 @@ tail -n +2 genome.txt | sort | cmp - drawn
 "$PROGRAM" genome.txt --no-untangle -o tangled.svg 2> err
 grep -q 'overlap remains at' err
 grep -q 'Overlap remains at' tangled.svg
+
+# The genome goes through every form, and comes back as the same picture.
+"$PROGRAM" genome.txt --to ct | "$PROGRAM" --to brackets | "$PROGRAM" --to bpseq > genome.bpseq
+awk '$1 < $3 { print $1, $3 }' genome.bpseq | sort | cmp - drawn
+"$PROGRAM" genome.bpseq | cmp - genome.svg
