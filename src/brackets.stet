@@ -71,19 +71,129 @@ pub fn to_text(strand: Strand, title: Str?) -> Text {
   "{heading}{strand.letters}\n{marks}\n"
 }
 
+spec fn are_round(marks: [u8], pairs: [Pair]) -> Bool {
+  every at, mark in marks {
+    (mark == '(') == (any pair in pairs { pair.left == at })
+      and (mark == ')') == (any pair in pairs { pair.right == at })
+  }
+}
+
+// The pair's ends have the two marks of one of the first `kinds` kinds.
+spec fn is_bracketed(marks: [u8], pair: Pair, kinds: Int) -> Bool {
+  pair.right < marks.size and any kind in 0..openers.size {
+    kind < kinds and marks[pair.left] == openers[kind] and marks[pair.right] == closers[kind]
+  }
+}
+
+spec fn are_crossed(strand: Strand, a: Pair, b: Pair) -> Bool {
+  strand.has(a) and strand.has(b) and a.left < b.left < a.right < b.right
+}
+
 // Each kind in turn takes a largest nested set of the pairs that are left, as the ladders do.
 pub fn marks_of(strand: Strand) -> List<u8> {
+  claim if succeeds { result.size == strand.size() }
+
+  // The round brackets are at the ends of the pairs that are drawn as rungs, and nowhere else.
+  claim if succeeds { are_round(result, nesting.split(strand).nested) }
+
+  // No pair is lost or made up. A letter with no partner has a dot, and each pair's ends have
+  // the two marks of one kind.
+  claim if succeeds {
+    every at, partner in strand.partners { partner is not none or result[at] == '.' }
+  }
+
+  claim if succeeds {
+    every pair: Pair {
+      if strand.has(pair) { is_bracketed(result, pair, 30) }
+    }
+  }
+
+  // Pairs of one kind never cross, so a closing mark belongs to the nearest open one of its kind.
+  claim if succeeds {
+    every a: Pair {
+      every b: Pair {
+        if are_crossed(strand, a, b) { result[a.left] != result[b.left] }
+      }
+    }
+  }
+
   var marks = List<u8>.filled(strand.size(), '.'), unmarked = strand
   for kind in 0..openers.size {
-    split = nesting.split(unmarked)
-    for pair in split.nested {
-      marks[pair.left] = openers[kind]
-      marks[pair.right] = closers[kind]
-      unmarked.remove(pair)
+    invariant marks.size == strand.size() and unmarked.size() == strand.size()
+    invariant if kind == 0 {
+      unmarked == strand and every mark in marks { mark == '.' }
+    } else {
+      are_round(marks, nesting.split(strand).nested)
     }
 
+    invariant every pair: Pair {
+      if unmarked.has(pair) {
+        strand.has(pair) and marks[pair.left] == '.' and marks[pair.right] == '.'
+      }
+    }
+
+    invariant every at, partner in strand.partners { partner is not none or marks[at] == '.' }
+
+    invariant every pair: Pair {
+      if strand.has(pair) { unmarked.has(pair) or is_bracketed(marks, pair, kind) }
+    }
+
+    invariant every a: Pair {
+      every b: Pair {
+        if are_crossed(strand, a, b) {
+          unmarked.has(a) or unmarked.has(b) or marks[a.left] != marks[b.left]
+        }
+      }
+    }
+
+    split = nesting.split(unmarked)
+    prove every earlier in 0..kind { openers[earlier] != openers[kind] }
+    prove every pair: Pair {
+      if strand.has(pair) and not unmarked.has(pair) { marks[pair.left] != openers[kind] }
+    }
+
+    spec before = marks
+    put_marks(edit marks, split.nested, openers[kind], closers[kind])
+    prove every pair: Pair {
+      if strand.has(pair) and not split.nested.has(pair) {
+        marks[pair.left] == before[pair.left] and marks[pair.right] == before[pair.right]
+      }
+    }
+
+    prove if kind == 0 {
+      every mark in before { mark == '.' }
+    }
+
+    prove if kind == 0 { are_round(marks, split.nested) }
+    prove if kind > 0 {
+      every pair in split.nested { before[pair.left] == '.' and before[pair.right] == '.' }
+    }
+
+    prove if kind > 0 {
+      every at, mark in marks {
+        (mark == '(') == (before[at] == '(') and (mark == ')') == (before[at] == ')')
+      }
+    }
+
+    prove are_round(marks, nesting.split(strand).nested)
+
     if split.interlocked.is_empty() { return marks }
+    unmarked.remove_all(split.nested)
   }
 
   fail TooFewKinds {}
+}
+
+fn put_marks(edit marks: List<u8>, pairs: [Pair], opener: u8, closer: u8) {
+  proved require nesting.nests(pairs), every pair in pairs { pair.right < marks.size }
+  claim marks.size == old marks.size
+  claim every pair in pairs { marks[pair.left] == opener and marks[pair.right] == closer }
+  claim every at, mark in marks {
+    mark == (old marks)[at] or any pair in pairs { pair.left == at or pair.right == at }
+  }
+
+  for pair in pairs {
+    marks[pair.left] = opener
+    marks[pair.right] = closer
+  }
 }

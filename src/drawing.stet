@@ -47,6 +47,9 @@ pub fn draw(strand: Strand, max_growth: Growth? = none) -> Drawing {
     }
   }
 
+  // They're the pairs that dot-bracket writes as round brackets.
+  claim result.rungs == nesting.split(strand).nested
+
   // The stems and loops fill the strand, and the stems hold just the rungs.
   claim structure.is_tree(result.loops) and result.loops[0].to == strand.size()
   claim every pair: Pair {

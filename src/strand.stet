@@ -59,11 +59,15 @@ pub fn Strand.add(edit self, pair: Pair) {
   @partners[pair.right] = pair.left
 }
 
-pub fn Strand.remove(edit self, pair: Pair) {
-  require pair.right < @size(), @partners[pair.left] == pair.right
+pub fn Strand.remove_all(edit self, pairs: [Pair]) {
+  proved require every pair in pairs { @has(pair) }
+  claim @letters == old @letters
+  claim every pair: Pair { @has(pair) == ((old self).has(pair) and not pairs.has(pair)) }
 
-  @partners[pair.left] = none
-  @partners[pair.right] = none
+  for pair in pairs {
+    @partners[pair.left] = none
+    @partners[pair.right] = none
+  }
 }
 
 // Returns each pair once, in the order in which they open.

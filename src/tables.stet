@@ -16,8 +16,10 @@ table Form | row: Str {
 // A row's fields, as they were written.
 data Row { line: Int, position: Str, letter: Str, partner: Str }
 
-// Letters whose partners are in range, but may not name each other. Positions count from 0.
+// Letters, and the partners that their rows name, which may not name them back. Positions count
+// from 0.
 data Listing { title: Text?, letters: Text, partners: List<Size?>, line_numbers: List<Int> }
+  where 0 < letters.size == partners.size, every at, partner in partners { partner != at }
 
 const preamble_words: List<Text> = ["Filename", "Organism", "Accession", "Citation"]
 
@@ -50,6 +52,14 @@ fn form_of(all: [Line]) -> Form {
 
 // Reads lines that `is_table` has accepted.
 pub fn read(all: [Line], any_letters: Bool) -> List<Input> {
+  claim if succeeds {
+    every found in result { found.strand.size() > 0 }
+  }
+
+  claim if succeeds {
+    any_letters or every found in result { are_bases(found.strand.letters) }
+  }
+
   listings: List<Listing> = match form_of(all) {
     :bpseq => [listing_of(none, read_rows(without_preamble(all), :bpseq, any_letters))]
     :ct => read_ct_file(all, any_letters)
@@ -61,6 +71,10 @@ pub fn read(all: [Line], any_letters: Bool) -> List<Input> {
 fn first_field(line: Line) -> Str { line.content.words().first() else panic("a line is blank") }
 
 fn read_ct_file(all: [Line], any_letters: Bool) -> List<Listing> {
+  claim if succeeds {
+    any_letters or every listing in result { are_bases(listing.letters) }
+  }
+
   var listings = List<Listing>(), rest = all
   while not rest.is_empty() {
     end = next_heading(rest)
@@ -88,6 +102,8 @@ fn next_heading(all: [Line]) -> Size {
 }
 
 fn read_ct(heading: Line, body: [Line], any_letters: Bool) -> Listing {
+  claim if succeeds { any_letters or are_bases(result.letters) }
+
   count = first_field(heading)
   if not is_number(count) {
     message = "expected a CT heading: the count of letters, and then any title"
@@ -149,6 +165,8 @@ fn read_rows(body: [Line], form: Form, any_letters: Bool) -> List<Row> {
 }
 
 fn listing_of(title: Str?, rows: [Row]) -> Listing {
+  claim if succeeds and every row in rows { are_bases(row.letter) } { are_bases(result.letters) }
+
   var letters = "", partners = List<Size?>()
   for at, row in rows {
     letters.add(row.letter)
@@ -170,6 +188,10 @@ fn partner_of(row: Row, at: Size, strand_size: Size) -> Size? {
 
 fn pair_up(listing: Listing) -> Strand {
   claim if succeeds { result.letters == listing.letters }
+
+  // Each letter gets just the partner that its row names, so a row that isn't named back is
+  // refused.
+  claim if succeeds { result.partners == listing.partners }
 
   var strand = Strand.new(listing.letters)
   for at, named in listing.partners {
