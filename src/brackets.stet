@@ -119,7 +119,6 @@ pub fn marks_of(strand: Strand) -> List<u8> {
 
   var marks = List<u8>.filled(strand.size(), '.'), unmarked = strand
   for kind in 0..openers.size {
-    invariant marks.size == strand.size() and unmarked.size() == strand.size()
     invariant if kind == 0 {
       unmarked == strand and every mark in marks { mark == '.' }
     } else {
@@ -148,9 +147,6 @@ pub fn marks_of(strand: Strand) -> List<u8> {
 
     split = nesting.split(unmarked)
     prove every earlier in 0..kind { openers[earlier] != openers[kind] }
-    prove every pair: Pair {
-      if strand.has(pair) and not unmarked.has(pair) { marks[pair.left] != openers[kind] }
-    }
 
     spec before = marks
     put_marks(edit marks, split.nested, openers[kind], closers[kind])
@@ -160,22 +156,7 @@ pub fn marks_of(strand: Strand) -> List<u8> {
       }
     }
 
-    prove if kind == 0 {
-      every mark in before { mark == '.' }
-    }
-
     prove if kind == 0 { are_round(marks, split.nested) }
-    prove if kind > 0 {
-      every pair in split.nested { before[pair.left] == '.' and before[pair.right] == '.' }
-    }
-
-    prove if kind > 0 {
-      every at, mark in marks {
-        (mark == '(') == (before[at] == '(') and (mark == ')') == (before[at] == ')')
-      }
-    }
-
-    prove are_round(marks, nesting.split(strand).nested)
 
     if split.interlocked.is_empty() { return marks }
     unmarked.remove_all(split.nested)

@@ -42,7 +42,6 @@ fn parse_letters_first(all: [Line], any_letters: Bool) -> Input {
   var title: Text? = none, letters = "", marked: Strand? = none, pair_lines = List<(Int, Str)>()
   for Line { number: line, text: whole_line, content } in all {
     invariant any_letters or are_bases(letters)
-    invariant if marked is some(strand) { strand.letters == letters }
 
     is_past_letters = marked is not none or not pair_lines.is_empty()
 
