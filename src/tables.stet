@@ -30,17 +30,20 @@ fn without_preamble(all: [Line]) -> [Line] {
   all[(start else all.size)..]
 }
 
-// Even a malformed table is told from the other form. There, a line that begins with a number is
-// listed pairs, so a digit or a comma comes next.
 pub fn is_table(all: [Line]) -> Bool {
   first = all.first() else return false
-  if without_preamble(all).size == all.size and not first.content[0].is_digit() { return false }
-  all.any(
-    line => line.content.words().list() is [position, letter, _, ..]
-      and is_number(position)
-      and not letter[0].is_digit()
-      and letter[0] != ','
-  )
+  has_preamble = without_preamble(all).size < all.size
+  (has_preamble or first.content[0].is_digit()) and all.any(line => resembles_row(line))
+}
+
+// Takes in malformed rows too, but never listed pairs, where a digit or a comma follows the first
+// number. Two fields, such as "2 hairpins", are more likely a name unless the second is one letter.
+fn resembles_row(line: Line) -> Bool {
+  fields = line.content.words().list()
+  [position, letter, ..] = fields else return false
+  is_number(position)
+    and not (letter[0].is_digit() or letter[0] == ',')
+    and (fields.size > 2 or letter.size == 1)
 }
 
 // Goes by most of the lines, since a heading may look like a row of either form, and a malformed

@@ -30,6 +30,10 @@ test "a malformed BPSEQ row is refused, wherever it is" {
   expect reading_of(rows.join("\n")) == "{at + 1}: {bad_bpseq_row}"
 }
 
+test "rows that all lack their partners are blamed, and not the preamble" {
+  expect reading_of("Filename: a\n1 G\n2 C") == "2: {bad_bpseq_row}"
+}
+
 test "only the opening lines are skipped, and only for the four words" {
   expect reading_of("Filename: a\nSource: b\n1 G 0") == "2: {bad_bpseq_row}"
   expect reading_of("1 G 0\nCitation: a\n2 C 0") == "2: {bad_bpseq_row}"
