@@ -12,12 +12,12 @@ import ./tables
 import ./untangle
 
 // Draws an RNA strand as an SVG picture, or writes it as text. FILE, or standard input, is BPSEQ or
-// CT, or has the strand's letters, and then dot-bracket marks or pairs of positions, such as "1
-// 72".
+// CT. Or it has the strand's letters, and then dot-bracket marks, lines of positions that pair up,
+// such as "1 72", or both.
 data Options {
   file: cli.File?,
   out: cli.File?,                     // save the output here, and don't print it
-  to: Format = :svg,                  // write the picture, or text in one of these forms
+  to: Format = :svg,                  // what to write
   max_growth: untangle.Growth = 100,  // enlarge a loop to at most N times its natural size
   no_untangle: Bool,                  // leave every loop as it is, even if branches collide
   any_letters: Bool,                  // allow all of A to Z, and not just A, C, G, U, T and N
@@ -30,7 +30,7 @@ type Ordinal = Int where it >= 1
 Options is cli.Cli {
   file as "FILE",
   out as "-o --out FILE",
-  to as "--to",
+  to as "--to FORM",
   max_growth as "--max-growth N",
   pick as "--pick N"
 }
