@@ -1,10 +1,10 @@
 # Notes
 
 ## Open questions about the spec
-- Is an energy always a number in round brackets? For now it is, so a bare `-1.20` or a `[-1.20]` after
-  the marks is refused.
-- Is a lone `>` a title? It has always left an empty row in the picture, and still does, so
-  `--to brackets` keeps it. CT has no way to write it, and its picture lacks that row.
+- Should written rows be in the numbering of `--start`? Every position that's written was asked to be,
+  but rows are only read if they run 1, 2, 3, so they wouldn't read back, which breaks rule 9. For now
+  the rule wins: BPSEQ and CT count from 1, and only CT's last field, the original number, follows
+  `--start`. Renumbering the rest would mean reading such rows too.
 
 ## Rules that must always hold
 1. Every letter of my strand is drawn once, in strand order.
@@ -19,12 +19,20 @@
    of `--any-letters`.
 10. The same title, letters and pairs give the same picture, whichever form they came in.
 11. The round brackets that are written are exactly the pairs drawn as ladders.
+12. Renumbering a strand moves no letter, rung or arc.
+13. A letter has the same number everywhere in the picture and in the report of overlaps.
 
 ## Other rules
 - The input is one text: letters with marks or listed pairs after them, BPSEQ, or CT. Its form is told
   from the text alone. README.md describes each form, and how it's written.
 - In every form, a line may end with LF, CR LF or CR. A title takes the rest of its line, even a `#`,
   after a `>` or after a CT heading's count. BPSEQ and CT have no `>` line.
+- A lone `>` is no title, so it has no row in the picture and isn't written. It's still the one `>` line
+  that's allowed, and has to come before the letters.
+- An energy is only a number in round brackets, so a bare `-1.20` or a `[-1.20]` is refused.
+- `--start N`, from 1 to 999999999, is the first letter's number in the picture, the report of overlaps,
+  listed pairs and the messages about them. Later numbers may pass 999999999. Marks, rows and the
+  messages about them count from 1. The frame and the caption's rows change to fit longer numbers.
 - The line after the letters is the marks if, without its energy, it has no digit and at least one of
   `.([{<`. That's so even if it begins with a letter or a `>`.
 - Marks are refused for an unknown mark, then for a wrong count, then for the leftmost unmatched bracket.
@@ -55,10 +63,11 @@
 - In a picture with no overlap, at least 12 pixels of each arc show outside every letter and its
   ring. An arc that would show less bows wider, to the same side, and may cross more. No letter, label
   or other arc moves for it. In a picture with an overlap, no arc is widened.
-- The first letter, each tenth and the last are numbered. A number that has no room moves up to three
-  letters along, and changes to match. If there's no room there either, it's left out. The last letter's
-  number may move back only to a letter that comes after the number before it.
-- Pointing at a letter shows its position and its partner.
+- The first letter, the last, and each whose number is a multiple of ten are numbered. A number that has
+  no room moves up to three letters along, and changes to match. If there's no room there either, it's
+  left out. A number may move only to a letter that comes after the number before it. If it lands on a
+  letter that's due a number, it serves for both.
+- Pointing at a letter shows its number and its partner.
 - The caption names the first 40 interlocked pairs, and has at most 12 rows of overlaps. The rest are
   still drawn or marked, and standard error lists every overlap.
 - `-o` refuses to replace the input file, whether that was named or redirected with `<`. It needn't
