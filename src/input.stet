@@ -71,7 +71,9 @@ fn parse_letters_first(all: [Line], any_letters: Bool) -> Input {
 
   var strand = marked else Strand.new(letters)
   for (line, content) in pair_lines { add_pairs(edit strand, content, line) }
-  Input { title, strand }
+
+  // A lone > uses up the title's line, but is no title.
+  Input { title: if title == "" { none } else { title }, strand }
 }
 
 fn parse_letters(content: Str, line: Int, any_letters: Bool) -> Text {

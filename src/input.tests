@@ -22,6 +22,13 @@ test "a title, comments, and letters on several lines" {
   expect parsed.strand.pairs() == [Pair { left: 0, right: 8 }]
 }
 
+test "a lone > is no title, but a second > line is still refused" {
+  expect parse_one("{each(">", " > \t")}\nGAC").title is none
+  expect parse_one("> # 1\nGAC").title == "# 1"
+  expect refusal_of(each(">\n> b\nGC", "> a\n>\nGC", ">\n>\nGC", "GC\n>"))
+    == "2: there can be one title, before the letters"
+}
+
 test "a comment ends with its line, even if that ends with just a carriage return" {
   expect pairs_in("GGGAAACCC # a hairpin\r1 9\r2 8\r") == [(1, 9), (2, 8)]
 }

@@ -509,3 +509,14 @@ test "the round brackets that are written are the picture's rungs" (last: u8, pa
     expect joins.size == picture.rungs.size and joins.all(join => picture.rungs.has(join))
   })
 }
+
+test "a lone > leaves no row in the picture, and isn't written" with scenarios {
+  with_tool(() => {
+    expect run_command("--to brackets", input: ">\nGAC\n(.)\n")
+      == CommandResult { stdout: "GAC\n(.)\n" }
+    for format in Format.all {
+      expect run_command("--to {format.name}", input: ">\n{hairpin}")
+        == run_command("in --to {format.name}")
+    }
+  })
+}

@@ -229,7 +229,7 @@ pub fn to_bpseq(strand: Strand) -> Text {
 
 pub fn to_ct(strand: Strand, title: Str?) -> Text {
   var text = "{strand.size()}"
-  if title is some(name) and not name.is_empty() { text.add(" {name}") }
+  if title is some(name) { text.add(" {name}") }
   text.add("\n")
   for at, partner in strand.partners {
     position = at + 1
