@@ -4,7 +4,7 @@ import ./drawing
 import ./nesting
 import ./samples
 import ./showing
-import ./strand { Pair, Strand }
+import ./strand { Pair, Start, Strand }
 import ./svg
 import ./touching
 import ./viewer { Disc, Line, Picture, Spot }
@@ -16,9 +16,9 @@ const step = 24.0
 const rounding = 0.15
 
 // `stderr` is what the command said as it drew the picture.
-pub fn check(picture: Picture, stderr: Str, sample: Strand) {
+pub fn check(picture: Picture, stderr: Str, sample: Strand, start: Start) {
   expect picture.letters.map(letter => letter.name).join("") == sample.letters
-  expect picture.letters.map(letter => letter.tooltip) == tooltips(sample)
+  expect picture.letters.map(letter => letter.tooltip) == tooltips(sample, start)
 
   stops = stops_along_backbone(picture)
   expect stops.size == sample.size()
@@ -36,10 +36,11 @@ pub fn check(picture: Picture, stderr: Str, sample: Strand) {
   expect not rungs.any(a => rungs.any(b => a.left < b.left < a.right < b.right))
 
   expect keeps_branch_order(picture, rungs)
-  check_overlaps(picture, stderr, touching.contacts(picture, stops, rungs, rounding))
+  check_overlaps(picture, stderr, touching.contacts(picture, stops, rungs, rounding), start)
   if picture.halos.is_empty() { check_arcs_show(picture) }
   check_frame(picture)
-  check_numbers(picture)
+  check_numbers(picture, start)
+  check_named_pairs(picture, sample.pairs().filter(pair => not rungs.has(pair)), start)
 }
 
 pub fn check_arcs_show(picture: Picture) {
@@ -49,26 +50,36 @@ pub fn check_arcs_show(picture: Picture) {
 }
 
 // Each tick leaves the letter that its label names, no label is repeated, and the numbers rise.
-fn check_numbers(picture: Picture) {
-  size = picture.letters.size
+fn check_numbers(picture: Picture, start: Start) {
+  last = start + picture.letters.size - 1
   texts = picture.numbers.map(number => number.text)
   expect texts[..2] == ["5′", "3′"] and Set.of(texts).size == texts.size
   expect texts[2..].filter_map(text => text.to_int()).is_sorted()
 
   for number in picture.numbers {
     position = match number.text {
-      "5′" => 1
-      "3′" => size
+      "5′" => start
+      "3′" => last
       else => number.text.to_int() else panic("{number.text} isn't a number")
     }
 
-    letter = picture.letters[position - 1]
+    letter = picture.letters[position - start]
     expect letter.radius - 1.5 < (number.tick.from - letter.at).length() < letter.radius
-    expect (number.center - number.tick.to).length() < step
-    expect any due in max(position - 3, 1)..=min(position + 3, size) {
-      due == 1 or due == size or due % 10 == 0
+
+    // The tick ends at the text's edge, which is more than a step from the middle of a long number.
+    digits = F64(number.text.char_count())
+    expect (number.center - number.tick.to).length() < max(step, 3.5 * digits)
+    expect any due in max(position - 3, start)..=min(position + 3, last) {
+      due == start or due == last or due % 10 == 0
     }
   }
+}
+
+// The caption names the first 40 interlocked pairs.
+fn check_named_pairs(picture: Picture, interlocked: [Pair], start: Start) {
+  words = picture.caption.flat_map(row => row.text.words().list())
+  expect words.filter(word => word.contains("–")).map(word => "{word.trim_suffix(",")}")
+    == interlocked.first_items(40).map(pair => "{start + pair.left}–{start + pair.right}")
 }
 
 // The whole drawing is inside the frame and above the caption, which is inside the frame too. The
@@ -105,13 +116,13 @@ fn points_on(arc: viewer.Curve) -> List<Spot> {
   List.filled_by(count + 1, index => arc.spot_at(F64(index) / F64(count)))
 }
 
-fn check_overlaps(picture: Picture, stderr: Str, contacts: [touching.Contact]) {
+fn check_overlaps(picture: Picture, stderr: Str, contacts: [touching.Contact], start: Start) {
   reports = stderr.lines().map(line => {
     line.strip_prefix("rnadraw: overlap remains at ") else panic("{line} isn't an overlap")
   })
 
   // All ink that touches is reported, and no other. Within rounding, it may go either way.
-  reported = reports.flat_map(report => letters_in(report))
+  reported = reports.flat_map(report => letters_in(report, start))
   touched = contacts.filter(contact => contact.gap < -rounding).flat_map(contact => contact.letters)
   expect touched.filter(letter => not reported.has(letter)) == []
   near = Set.of(contacts.flat_map(contact => contact.letters))
@@ -131,19 +142,19 @@ fn check_overlaps(picture: Picture, stderr: Str, contacts: [touching.Contact]) {
   }
 }
 
-// Reads positions such as "12-18, 40", which count from 1.
-fn letters_in(positions: Str) -> List<Size> {
+// Reads positions such as "12-18, 40", which count from `start`.
+fn letters_in(positions: Str, start: Start) -> List<Size> {
   var letters = List<Size>()
   for run in positions.split(',') {
     ends = run.trim().split('-').map(end => end.to_int() else panic("{run} isn't a run"))
-    for position in ends[0]..=ends[ends.size - 1] { letters.push(position - 1) }
+    for position in ends[0]..=ends[ends.size - 1] { letters.push(position - start) }
   }
 
   letters
 }
 
-fn tooltips(sample: Strand) -> List<Text> {
-  names = List.filled_by(sample.size(), at => "{sample.letters[at..at + 1]}{at + 1}")
+fn tooltips(sample: Strand, start: Start) -> List<Text> {
+  names = List.filled_by(sample.size(), at => "{sample.letters[at..at + 1]}{start + at}")
   List.filled_by(names.size, at => match sample.partners[at] {
     some(partner) => "{names[at]} pairs with {names[partner]}"
     none => names[at]

@@ -4,6 +4,7 @@ import unicode/wrapping
 import ./arcs { Arc }
 import ./drawing { Drawing }
 import ./overlaps { Overlap }
+import ./strand { Start }
 import ./structure { Kind }
 
 // What a row is about, which decides how it looks.
@@ -33,15 +34,15 @@ pub fn rows(picture: Drawing, title: Str?) -> List<Row> {
   }
 
   if not picture.arcs.is_empty() {
-    all.append(wrap(:arcs, interlocked_pairs(picture.arcs), columns))
+    all.append(wrap(:arcs, interlocked_pairs(picture.arcs, picture.start), columns))
   }
 
-  all + overlap_rows(picture.overlaps)
+  all + overlap_rows(picture.overlaps, picture.start)
 }
 
-fn overlap_rows(overlaps: [Overlap]) -> List<Row> {
+fn overlap_rows(overlaps: [Overlap], start: Start) -> List<Row> {
   var all = overlaps.flat_map(
-    overlap => wrap(:overlap, "Overlap remains at {overlap.positions()}", columns)
+    overlap => wrap(:overlap, "Overlap remains at {overlap.positions(start)}", columns)
   )
   if all.size > max_overlap_rows {
     all.truncate(max_overlap_rows)
@@ -62,9 +63,9 @@ fn summary(picture: Drawing) -> Text {
   "{letters}, with {pairs} in {stems}"
 }
 
-fn interlocked_pairs(all: [Arc]) -> Text {
-  names =
-    all.first_items(max_named_pairs).map(arc => "{arc.pair.left + 1}\u{2013}{arc.pair.right + 1}")
+fn interlocked_pairs(all: [Arc], start: Start) -> Text {
+  names = all.first_items(max_named_pairs)
+    .map(arc => "{start + arc.pair.left}\u{2013}{start + arc.pair.right}")
   rest = if names.size < all.size {
     " and {(all.size - names.size).with_commas()} more"
   } else {

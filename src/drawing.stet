@@ -6,12 +6,13 @@ import ./layout { Layout }
 import ./nesting { Split }
 import ./overlaps { Overlap }
 import ./shape { Shape }
-import ./strand { Pair, Strand }
+import ./strand { Pair, Start, Strand }
 import ./structure { Loop }
 import ./untangle { Growth }
 
 pub data Drawing {
   strand: Strand,
+  start: Start,
   rungs: List<Pair>,
   arcs: List<Arc>,
   loops: List<Loop>,
@@ -23,9 +24,9 @@ pub data Drawing {
 data Attempt { layout: Layout, overlaps: List<Overlap> }
 
 // Untangles the drawing if it needs that, unless `max_growth` is none.
-pub fn draw(strand: Strand, max_growth: Growth? = none) -> Drawing {
+pub fn draw(strand: Strand, max_growth: Growth? = none, start: Start = 1) -> Drawing {
   proved require strand.size() > 0
-  claim result.strand == strand
+  claim result.strand == strand and result.start == start
 
   // Each of the strand's pairs is a rung or an arc, and nothing else is.
   claim every pair: Pair {
@@ -64,7 +65,7 @@ pub fn draw(strand: Strand, max_growth: Growth? = none) -> Drawing {
     == overlaps.find(result.layout, result.rungs, result.arcs.map(arc => arc.pair))
 
   claim result.labels.size >= 2
-  claim every label in result.labels[2..] { label.is_true_number(strand.size()) }
+  claim every label in result.labels[2..] { label.is_true_number(strand.size(), start) }
   claim labels.are_in_order(result.labels[2..])
 
   split = nesting.split(strand)
@@ -73,12 +74,13 @@ pub fn draw(strand: Strand, max_growth: Growth? = none) -> Drawing {
   routed = arcs.route(best.layout, split.interlocked)
   Drawing {
     strand,
+    start,
     rungs: split.nested,
     arcs: if best.overlaps.is_empty() { cover.uncover(best.layout, routed) } else { routed },
     loops,
     layout: best.layout,
     overlaps: best.overlaps,
-    labels: labels.place(best.layout, split.nested),
+    labels: labels.place(best.layout, split.nested, start),
   }
 }
 

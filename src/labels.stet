@@ -3,7 +3,7 @@ import math { pi }
 import vectors { vec2 }
 import ./grid { Grid }
 import ./layout { Layout, Vec, letter_radius }
-import ./strand { Pair }
+import ./strand { Pair, Start }
 
 // A tick runs from the letter's edge to the text, which fills a box around `center`.
 pub data Label { text: Text, letter: Size, tick: (Vec, Vec), center: Vec, half_size: Vec }
@@ -19,14 +19,14 @@ const turns_each_way = 12
 // Things that a label has to keep clear of, as discs.
 type Obstacles { discs: List<(Vec, F64)>, nearby: Grid }
 
-// The label gives its own letter's position, which is at most three from the first letter, the last
-// or a tenth one.
-pub spec fn Label.is_true_number(self, strand_size: Int) -> Bool {
-  position = @letter + 1
-  nearest_tenth = (position + 5) / 10 * 10
-  position <= strand_size
-    and @text == signed_decimal(position)
-    and (position <= 4 or position >= strand_size - 3 or (nearest_tenth - position).abs() <= 3)
+// The label gives its own letter's number, which is at most three from the first letter's, the last
+// letter's or a multiple of ten.
+pub spec fn Label.is_true_number(self, strand_size: Int, start: Start) -> Bool {
+  number = start + @letter
+  nearest_ten = (number + 5) / 10 * 10
+  @letter < strand_size
+    and @text == signed_decimal(number)
+    and (@letter <= 3 or @letter >= strand_size - 4 or (nearest_ten - number).abs() <= 3)
 }
 
 // Each number is farther along the strand than the one before it.
@@ -35,11 +35,11 @@ pub spec fn are_in_order(numbers: [Label]) -> Bool {
 }
 
 // The labels of the two ends come first, and then the numbers.
-pub fn place(placed: Layout, rungs: [Pair]) -> List<Label> {
+pub fn place(placed: Layout, rungs: [Pair], start: Start) -> List<Label> {
   claim result.size >= 2
   claim result[0].text == "5′" and result[0].letter == 0
   claim result[1].text == "3′" and result[1].letter == placed.letters.size - 1
-  claim every label in result[2..] { label.is_true_number(placed.letters.size) }
+  claim every label in result[2..] { label.is_true_number(placed.letters.size, start) }
   claim are_in_order(result[2..])
 
   var obstacles = obstacles_of(placed, rungs), labels = List<Label>()
@@ -53,7 +53,7 @@ pub fn place(placed: Layout, rungs: [Pair]) -> List<Label> {
     labels.push(label)
   }
 
-  for target in numbered_letters(placed.letters.size) {
+  for target in numbered_letters(placed.letters.size, start) {
     first_free = if labels[2..].last() is some(previous) { previous.letter + 1 } else { 0 }
     for shift in shifts {
       letter = target + shift
@@ -61,8 +61,8 @@ pub fn place(placed: Layout, rungs: [Pair]) -> List<Label> {
 
       // The strand runs clockwise, so its outside is on its left.
       outside = -forward[letter].perpendicular()
-      label =
-        obstacles.find_room("{letter + 1}", letter, placed.letters[letter], outside) else continue
+      label = obstacles.find_room("{start + letter}", letter, placed.letters[letter], outside)
+        else continue
       obstacles.add_label(label)
       labels.push(label)
       break
@@ -72,11 +72,11 @@ pub fn place(placed: Layout, rungs: [Pair]) -> List<Label> {
   labels
 }
 
-// The first letter, each tenth one, and the last.
-fn numbered_letters(size: Size) -> List<Size> {
+// The first letter, each whose number is a multiple of ten, and the last.
+fn numbered_letters(size: Size, start: Start) -> List<Size> {
   List<Size>
     .filled_by(size, letter => letter)
-    .filter(letter => letter == 0 or (letter + 1) % interval == 0 or letter == size - 1)
+    .filter(letter => letter == 0 or (start + letter) % interval == 0 or letter == size - 1)
 }
 
 // Returns a unit vector for each letter.

@@ -16,12 +16,14 @@ fn distance_to_box(label: Label, at: Vec) -> F64 {
 test "each number is right, covers no letter or label, and is near the one before" (
   seed: u64,
   size: u8,
+  far: Start,
 ) {
-  picture = drawing.draw(samples.branched(3 * Int(size), seed), 100)
+  start = each(1, far)
+  picture = drawing.draw(samples.branched(3 * Int(size), seed), 100, start)
   letters = picture.layout.letters
   var previous = -1
   for label in picture.labels[2..] {
-    expect label.text == "{label.letter + 1}"
+    expect label.text == "{start + label.letter}"
     expect (label.tick.0 - letters[label.letter]).length().is_near(letter_radius, 1e-6)
     expect letters.all(at => distance_to_box(label, at) > letter_radius - 0.05)
     expect picture.labels.count(other => distance_to_box(label, other.center) < 0.2) == 1
@@ -32,20 +34,22 @@ test "each number is right, covers no letter or label, and is near the one befor
   expect previous >= letters.size - interval
 }
 
-// Lays the strand along a line, and winds its backbone around the `blocked` positions.
-fn numbers_along_line(size: Size, blocked: [Size]) -> List<Text> {
+// Lays the strand along a line, and winds its backbone around the letters whose numbers are
+// `blocked`.
+fn numbers_along_line(size: Size, blocked: [Size], start: Start = 1) -> List<Text> {
   letters = List.filled_by(size, at => vec2(10.0 * F64(at), 0.0))
   var backbone = List<layout.Point>()
   for letter, at in letters {
     backbone.push(layout.Point { at, letter, is_letter: true })
-    if not blocked.has(letter + 1) { continue }
+    if not blocked.has(start + letter) { continue }
     for turn in 0..=24 {
       around = at + layout.direction(pi * F64(turn) / 12.0) * 0.6
       backbone.push(layout.Point { at: around, letter, is_letter: false })
     }
   }
 
-  place(Layout { backbone, letters, frames: [], circles: [] }, [])[2..].map(label => label.text)
+  place(Layout { backbone, letters, frames: [], circles: [] }, [], start)[2..]
+    .map(label => label.text)
 }
 
 test "a number with no room moves to the nearest letter that has some, at most three along" {
@@ -81,4 +85,23 @@ test "the numbers rise, whichever of the last six letters have no room" {
       expect every next in 1..numbers.size { numbers[next - 1] < numbers[next] }
     }
   }
+}
+
+test "the first, the last and each multiple of ten are numbered, from any start" (
+  start: Start,
+  extra: u8,
+) {
+  last = start + Int(extra) % 40
+  var due = List<Text>()
+  for number in start..=last {
+    if number == start or number == last or "{number}".ends_with("0") { due.push("{number}") }
+  }
+
+  expect numbers_along_line(last - start + 1, [], start) == due
+}
+
+test "a number with no room moves or is left out in the new numbering too" {
+  expect numbers_along_line(25, [1397, 1410], 1397) == ["1398", "1400", "1411", "1420", "1421"]
+  expect numbers_along_line(25, [1407, 1408, 1409, 1410, 1411, 1412, 1413, 1421], 1397)
+    == ["1397", "1400", "1420"]
 }

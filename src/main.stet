@@ -22,6 +22,7 @@ data Options {
   no_untangle: Bool,                  // leave every loop as it is, even if branches collide
   any_letters: Bool,                  // allow all of A to Z, and not just A, C, G, U, T and N
   pick: Ordinal?,                     // use the Nth structure of a CT file, and not the first
+  start: strand.Start = 1,            // give the first letter the number N
 }
 
 type Format = svg | brackets | ct | bpseq
@@ -32,7 +33,8 @@ Options is cli.Cli {
   out as "-o --out FILE",
   to as "--to FORM",
   max_growth as "--max-growth N",
-  pick as "--pick N"
+  pick as "--pick N",
+  start as "--start N"
 }
 
 // The output is the only thing that's written, and only once it's known not to replace the input.
@@ -92,7 +94,7 @@ fn run(options: Options) {
   io.save_or_print(out, add => add(output.text)) catch e { fail Failure.write_failed("{e}") }
 
   for overlap in output.overlaps {
-    io.print_error("rnadraw: overlap remains at {overlap.positions()}")
+    io.print_error("rnadraw: overlap remains at {overlap.positions(options.start)}")
   }
 }
 
@@ -102,7 +104,7 @@ fn convert(parsed: Input, options: Options) -> Output {
   match options.to {
     :svg => {
       growth = if options.no_untangle { none } else { options.max_growth }
-      picture = drawing.draw(parsed.strand, growth)
+      picture = drawing.draw(parsed.strand, growth, options.start)
       Output { text: svg.render(picture, parsed.title), overlaps: picture.overlaps }
     }
     :brackets => {

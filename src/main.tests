@@ -4,7 +4,7 @@ import server/scenarios { CommandResult, check_all_or_nothing, read_file, run_co
 import ./audit
 import ./samples { Family }
 import ./showing
-import ./strand { Strand }
+import ./strand { Start, Strand }
 import ./viewer
 
 const hairpin = "GGGAAACCC\n1 9\n2 8\n3 7\n"
@@ -82,7 +82,7 @@ fn audit_command(sample: Strand, untangling: Untangling, options: Str = "") {
   with_tool(() => {
     printed = run_command("{untangling.arguments} {options}", input: samples.to_input(sample))
     expect printed.exit_code == 0
-    audit.check(viewer.view(printed.stdout), printed.stderr, sample)
+    audit.check(viewer.view(printed.stdout), printed.stderr, sample, 1)
   })
 }
 
@@ -519,4 +519,76 @@ test "a lone > leaves no row in the picture, and isn't written" with scenarios {
         == run_command("in --to {format.name}")
     }
   })
+}
+
+test "--start takes a whole number from 1 to 999999999, and is 1 by default" with scenarios {
+  with_tool(() => {
+    for wrong in ["0", "-1", "1000000000", "99999999999999999999", "1.5", "1e3", "x", ""] {
+      refused = run_command("--start {wrong}", input: "GAC\n(.)\n")
+      expect refused.exit_code == 2 and refused.stdout == "" and refused.stderr.contains("--start")
+    }
+
+    expect run_command("in --start 1") == run_command("in")
+  })
+}
+
+const piece = ">A piece\nGGGAAGGACCCAACCAAGCGAAAGC\n(((..[[.)))..]]..((....))\n"
+
+test "the picture of a piece is numbered from --start, and its counts don't change" with scenarios {
+  with_tool(() => {
+    picture = viewer.view(printed_by("--start 1397", piece))
+    expect picture.numbers.map(number => number.text)
+      == ["5′", "3′", "1397", "1400", "1410", "1420", "1421"]
+    expect picture.letters[0].tooltip == "G1397 pairs with C1407"
+    expect picture.letters[3].tooltip == "A1400"
+    expect picture.caption.map(row => row.text) == [
+      "25 letters, with 5 nested pairs in 2 stems",
+      "2 hairpins",
+      "2 interlocked pairs: 1402–1411, 1403–1410",
+    ]
+  })
+}
+
+const colliding = """
+  UAAGCACGCCGUAUCAACAGGUGUGUAGCGUGCUGAUAAGGCACGCUCUCCCCAUAUAGGGGAACAGAAACC
+  ...(((((((.........))))))).((((((.......))))))(((((((.....)))))...))....
+  """
+
+test "an overlap is reported in the new numbering" with scenarios {
+  with_tool(() => {
+    expect run_command("--start 1397 --no-untangle -o piece.svg", input: colliding)
+      == CommandResult { stderr: "rnadraw: overlap remains at 1434-1437, 1449-1452\n" }
+    expect saved_picture("piece.svg").caption.last()?.text
+      == "Overlap remains at 1434-1437, 1449-1452"
+  })
+}
+
+// Rows are read alike from any start, so both pictures come from the same text.
+fn audit_renumbering(sample: Strand, untangling: Untangling, start: Start) {
+  rows = tables.to_bpseq(sample)
+  with_tool(() => {
+    printed = run_command("{untangling.arguments} --start {start}", input: rows)
+    expect printed.exit_code == 0
+    renumbered = viewer.view(printed.stdout)
+    audit.check(renumbered, printed.stderr, sample, start)
+
+    plain = viewer.view(printed_by(untangling.arguments, rows))
+    expect renumbered.letters.map(mark => mark.at) == plain.letters.map(mark => mark.at)
+    expect renumbered.rungs == plain.rungs and renumbered.arcs == plain.arcs
+  })
+}
+
+test "a renumbered picture keeps the rules, and no letter, rung or arc moves" (
+  family: Family,
+  size: u8,
+  seed: u64,
+  untangling: Untangling,
+  start: Start,
+) with scenarios {
+  audit_renumbering(samples.of_family(family, size, seed), untangling, start)
+}
+
+test "the examples keep the rules with numbers of any length" with scenarios {
+  sample = input.parse(each(trna, crowded))[0].strand
+  audit_renumbering(sample, each(Untangling.usual, :off), each(9, 1397, 99_990, 999_999_999))
 }

@@ -3,7 +3,7 @@ import graph { UnionFind }
 import ./grid { Grid }
 import ./ink { backbone_radius, rung_radius }
 import ./layout { Layout, Point, Vec }
-import ./strand { Pair }
+import ./strand { Pair, Start }
 
 // The letters from `first` to `last`, inclusive.
 pub data Run { first: Size, last: Size }
@@ -45,12 +45,12 @@ pub fn find(placed: Layout, nested: [Pair], interlocked: [Pair] = []) -> List<Ov
 }
 
 // Lists the positions as a reader counts them, as in "12-18, 40".
-pub fn Overlap.positions(self) -> Text {
+pub fn Overlap.positions(self, start: Start) -> Text {
   @runs
     .map(run => if run.first == run.last {
-      "{run.first + 1}"
+      "{start + run.first}"
     } else {
-      "{run.first + 1}-{run.last + 1}"
+      "{start + run.first}-{start + run.last}"
     })
     .join(", ")
 }

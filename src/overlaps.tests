@@ -8,7 +8,7 @@ fn overlaps_along(places: [(F64, F64)], nested: [Pair] = [], arcs: [Pair] = []) 
   letters = places.map(((x, y)) => vec2(x, y))
   backbone =
     List.filled_by(letters.size, letter => Point { at: letters[letter], letter, is_letter: true })
-  find(Layout { backbone, letters, frames: [], circles: [] }, nested, arcs).map(o => o.positions())
+  find(Layout { backbone, letters, frames: [], circles: [] }, nested, arcs).map(o => o.positions(1))
 }
 
 test "a strand that only comes close has no overlap" {

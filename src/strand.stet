@@ -1,5 +1,9 @@
 // An RNA strand: its letters, and which of them pair up. Positions count from 0.
 
+// The number that the reader gives the first letter, so that the letter at a position has the
+// number `start + position`. The limit comes from the owner.
+pub type Start = Int where 1 <= it <= 999_999_999
+
 pub data Pair { left: Size, right: Size } where left < right
 
 pub type Strand { pub readonly letters: Text, pub readonly partners: List<Size?> }

@@ -8,7 +8,7 @@ import ./drawing { Drawing }
 import ./ink { pixels, pixels_per_step }
 import ./labels { Label }
 import ./layout { Vec, letter_radius }
-import ./strand { Strand }
+import ./strand { Start, Strand }
 
 const style: Html = embed "style.svg"
 const margin = 24.0
@@ -177,7 +177,7 @@ fn letters(picture: Drawing) -> List<Html> {
     name = picture.strand.letters[position..position + 1]
     ring = if arc_ends.has(position) { " interlocked" } else { "" }
     marks.push("""
-      <g class="letter {name.upper_ascii()}{ring}" transform="translate({coordinates(at)})"><title>{tooltip(picture.strand, position)}</title><circle r="{pixels(letter_radius)}"/><text y="4.6">{name}</text></g>
+      <g class="letter {name.upper_ascii()}{ring}" transform="translate({coordinates(at)})"><title>{tooltip(picture.strand, position, picture.start)}</title><circle r="{pixels(letter_radius)}"/><text y="4.6">{name}</text></g>
 
       """)
   }
@@ -185,8 +185,8 @@ fn letters(picture: Drawing) -> List<Html> {
   marks
 }
 
-fn tooltip(strand: Strand, position: Size) -> Text {
-  name = "{Char(strand.letters[position])}{position + 1}"
+fn tooltip(strand: Strand, position: Size, start: Start) -> Text {
+  name = "{Char(strand.letters[position])}{start + position}"
   partner = strand.partners[position] else return name
-  "{name} pairs with {Char(strand.letters[partner])}{partner + 1}"
+  "{name} pairs with {Char(strand.letters[partner])}{start + partner}"
 }

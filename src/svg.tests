@@ -72,7 +72,7 @@ test "every overlap is listed, and its letters are marked" {
   marked = elements(text, "overlap").map(halo => "{attribute(halo, "cx")},{attribute(halo, "cy")}")
   expect not picture.overlaps.is_empty()
   for overlap in picture.overlaps {
-    expect caption_of(text).join(" ").contains("Overlap remains at {overlap.positions()}")
+    expect caption_of(text).join(" ").contains("Overlap remains at {overlap.positions(1)}")
     for run in overlap.runs {
       expect marked.has(places[run.first]) and marked.has(places[run.last])
     }
