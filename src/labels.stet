@@ -55,6 +55,8 @@ pub fn place(placed: Layout, rungs: [Pair], start: Start) -> List<Label> {
 
   for target in numbered_letters(placed.letters.size, start) {
     first_free = if labels[2..].last() is some(previous) { previous.letter + 1 } else { 0 }
+    if first_free == target + 1 { continue }  // The number before has moved to this letter.
+
     for shift in shifts {
       letter = target + shift
       if not (first_free <= letter <= last) { continue }

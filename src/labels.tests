@@ -105,3 +105,23 @@ test "a number with no room moves or is left out in the new numbering too" {
   expect numbers_along_line(25, [1407, 1408, 1409, 1410, 1411, 1412, 1413, 1421], 1397)
     == ["1397", "1400", "1420"]
 }
+
+test "a first number that moves onto a multiple of ten serves for both" {
+  expect numbers_along_line(15, [1399], 1399) == ["1400", "1410", "1413"]
+  expect numbers_along_line(15, [1397, 1398, 1399], 1397) == ["1400", "1410", "1411"]
+  expect numbers_along_line(15, [1400], 1399) == ["1399", "1401", "1410", "1413"]
+  expect numbers_along_line(15, [1399, 1400], 1399) == ["1401", "1402", "1410", "1413"]
+}
+
+test "the numbers rise, and each that has room is shown, however crowded the first letters are" {
+  (start, size) = (each(1396..=1400), each(3, 8))
+  for crowding in 0..64 {
+    all = List<Size>.filled_by(size, at => start + at)
+    blocked = all.filter(number => ((crowding >> (number - start)) & 1) == 1)
+    numbers = numbers_along_line(size, blocked, start).filter_map(text => text.to_int())
+    expect every next in 1..numbers.size { numbers[next - 1] < numbers[next] }
+
+    due = all.filter(number => number == start or number == 1400 or number == all.last())
+    expect due.all(number => blocked.has(number) or numbers.has(number))
+  }
+}
