@@ -1,5 +1,5 @@
 // Reads the input, which is a table, or else an optional title, the letters, any marks, and then
-// any pairs, which count from 1.
+// any pairs, which count from `start`. Marks and rows always count from 1.
 //
 //     > A hairpin
 //     GGGAAACCC   # The letters may take several lines.
@@ -8,7 +8,7 @@
 import scan
 import ./brackets
 import ./lines { InvalidInput, Line }
-import ./strand { AlreadyPaired, Pair, Strand, are_bases }
+import ./strand { AlreadyPaired, Pair, Start, Strand, are_bases }
 import ./tables
 
 pub data Input { title: Text?, strand: Strand }
@@ -17,7 +17,7 @@ const letter_set = ascii_set_where(byte => byte.is_letter())
 const digit_set = ascii_set("0123456789")
 
 // Returns each structure. Only CT can have more than one.
-pub fn parse(text: Str, any_letters: Bool = false) -> List<Input> {
+pub fn parse(text: Str, any_letters: Bool = false, start: Start = 1) -> List<Input> {
   claim if succeeds {
     every found in result { found.strand.size() > 0 }
   }
@@ -31,11 +31,11 @@ pub fn parse(text: Str, any_letters: Bool = false) -> List<Input> {
   if tables.is_table(all) {
     tables.read(all, any_letters)
   } else {
-    [parse_letters_first(all, any_letters)]
+    [parse_letters_first(all, any_letters, start)]
   }
 }
 
-fn parse_letters_first(all: [Line], any_letters: Bool) -> Input {
+fn parse_letters_first(all: [Line], any_letters: Bool, start: Start) -> Input {
   claim if succeeds { result.strand.size() > 0 }
   claim if succeeds { any_letters or are_bases(result.strand.letters) }
 
@@ -70,7 +70,7 @@ fn parse_letters_first(all: [Line], any_letters: Bool) -> Input {
   }
 
   var strand = marked else Strand.new(letters)
-  for (line, content) in pair_lines { add_pairs(edit strand, content, line) }
+  for (line, content) in pair_lines { add_pairs(edit strand, content, start, line) }
 
   // A lone > uses up the title's line, but is no title.
   Input { title: if title == "" { none } else { title }, strand }
@@ -88,21 +88,21 @@ fn parse_letters(content: Str, line: Int, any_letters: Bool) -> Text {
   letters
 }
 
-fn add_pairs(edit strand: Strand, content: Str, line: Int) {
+fn add_pairs(edit strand: Strand, content: Str, start: Start, line: Int) {
   claim strand.letters == old strand.letters
 
   var scanner = scan.new(content)
   while scanner.skip_to_token() is not none {
     (first, second) = scan_pair(edit scanner)
       else fail InvalidInput { line, message: "expected pairs of positions, such as 1 9 or 1-9" }
-    one = lines.parse_position(first, strand.size(), line)
-    other = lines.parse_position(second, strand.size(), line)
+    one = lines.parse_position(first, strand.size(), start, line)
+    other = lines.parse_position(second, strand.size(), start, line)
     if one == other {
-      fail InvalidInput { line, message: "position {one + 1} can't pair with itself" }
+      fail InvalidInput { line, message: "position {start + one} can't pair with itself" }
     }
 
     strand.add(Pair { left: min(one, other), right: max(one, other) }) catch AlreadyPaired(e) {
-      message = "position {e.position + 1} is already paired with {e.partner + 1}"
+      message = "position {start + e.position} is already paired with {start + e.partner}"
       fail InvalidInput { line, message }
     }
   }

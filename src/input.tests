@@ -10,8 +10,8 @@ fn pairs_in(text: Str) -> List<(Int, Int)> {
   parse_one(text).strand.pairs().map(pair => (pair.left + 1, pair.right + 1))
 }
 
-fn refusal_of(text: Str) -> Text {
-  _ = parse(text) catch e { return "{e.line}: {e.message}" }
+fn refusal_of(text: Str, start: Start = 1) -> Text {
+  _ = parse(text, start: start) catch e { return "{e.line}: {e.message}" }
   "accepted"
 }
 
@@ -170,4 +170,37 @@ test "marks that begin with > aren't a title" {
 
 test "a stray letter is reported ahead of a mistake in the marks" {
   expect refusal_of("GXC\n(..").starts_with("1: \"X\" isn't one of")
+}
+
+test "listed pairs count from the start" (seed: u64, last: u8, pair_count: u8, start: Start) {
+  sample = samples.scrambled(Int(last) + 1, pair_count, seed)
+  expect parse(samples.to_input(sample, start), start: start).map(found => found.strand) == [sample]
+}
+
+test "the messages about listed pairs count from the start" {
+  for outside in ["0", "1396", "1400", "99999999999999999999"] {
+    expect refusal_of("GAC\n1397 {outside}", 1397)
+      == "2: position {outside} isn't between 1397 and 1399"
+  }
+
+  expect refusal_of("GAC\n1398 1398", 1397) == "2: position 1398 can't pair with itself"
+  expect refusal_of("GAC\n1397 1399\n1397 1398", 1397)
+    == "3: position 1397 is already paired with 1399"
+}
+
+test "marks, rows and the messages about them count from 1, whatever the start" (start: Start) {
+  for text in ["GAC\n(.)", "1 G 3\n2 A 0\n3 C 1", "2\n1 G 0 2 2 7\n2 C 1 0 1 8"] {
+    expect parse(text, start: start) == parse(text)
+  }
+
+  for (text, refusal) in [
+    ("GAC\n.(.", "2: \"(\" at position 2 has no partner"),
+    ("GAC\n..?", "2: \"?\" at position 3 isn't a dot or a bracket"),
+    ("1397 G 0", "1: expected position 1, but found 1397"),
+    ("1 G 1398\n2 C 0", "1: position 1398 isn't between 1 and 2"),
+    ("1 G 1", "1: position 1 can't pair with itself"),
+    ("2\n1 G 0 2 2 1\n2 C 1 0 0 2", "2: position 1 names 2, but 2 names 0"),
+  ] {
+    expect refusal_of(text, start) == refusal
+  }
 }

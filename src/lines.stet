@@ -1,5 +1,5 @@
 // What every form of input shares: its lines and comments, its positions, and the limit on letters.
-import ./strand { are_bases }
+import ./strand { Start, are_bases }
 
 pub data InvalidInput { line: Int, message: Text }
 
@@ -38,10 +38,11 @@ pub fn check_bases(letters: Str, line: Int, any_letters: Bool) {
   }
 }
 
-// Returns the position counted from 0.
-pub fn parse_position(digits: Str, strand_size: Size, line: Int) -> Size {
+// Reads a position that counts from `start`, and returns it counted from 0.
+pub fn parse_position(digits: Str, strand_size: Size, start: Start, line: Int) -> Size {
   claim if succeeds { result < strand_size }
 
-  if digits.to_int() is some(number) and 1 <= number <= strand_size { return number - 1 }
-  fail InvalidInput { line, message: "position {digits} isn't between 1 and {strand_size}" }
+  last = start + strand_size - 1
+  if digits.to_int() is some(number) and start <= number <= last { return number - start }
+  fail InvalidInput { line, message: "position {digits} isn't between {start} and {last}" }
 }

@@ -77,7 +77,8 @@ fn run(options: Options) {
   }
 
   source = read_source(options.file) catch e { fail Failure.read_failed("{e}") }
-  structures = input.parse(source.bytes.utf8_lossy(), options.any_letters) catch InvalidInput(e) {
+  text = source.bytes.utf8_lossy()
+  structures = input.parse(text, options.any_letters, options.start) catch InvalidInput(e) {
     fail Failure.invalid(e)
   }
 

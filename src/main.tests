@@ -592,3 +592,55 @@ test "the examples keep the rules with numbers of any length" with scenarios {
   sample = input.parse(each(trna, crowded))[0].strand
   audit_renumbering(sample, each(Untangling.usual, :off), each(9, 1397, 99_990, 999_999_999))
 }
+
+test "listed pairs are in the new numbering, with or without marks" with scenarios {
+  with_tool(() => {
+    listed = """
+      >A piece
+      GGGAAGGACCCAACCAAGCGAAAGC
+      1397-1407 1398-1406 1399-1405
+      (1402, 1411), (1410, 1403)
+      1414 1421
+      1415 1420
+
+      """
+    expect run_command("--start 1397 --to brackets", input: listed)
+      == CommandResult { stdout: piece }
+    expect run_command("--start 1397", input: listed) == run_command("--start 1397", input: piece)
+
+    marked = "GGGAAACCC\n((.....)) ( -1.20)\n1000000001-1000000005\n"
+    expect run_command("--start 999999999 --to brackets", input: marked)
+      == CommandResult { stdout: "GGGAAACCC\n(((...)))\n" }
+  })
+}
+
+test "a mistake in the listed pairs is told in the new numbering" with scenarios {
+  with_tool(() => {
+    expect run_command("--start 1397", input: "GGGAAGGACCCAACCAAGCGAAAGC\n1 11\n")
+      == refusal("line 2: position 1 isn't between 1397 and 1421")
+    expect run_command("--start 1397", input: "GGGAAACCC\n((.....))\n1399 1404\n")
+      == refusal("line 3: position 1404 is already paired with 1398")
+  })
+}
+
+const hairpin_ct = """
+  9 A hairpin
+  1 G 0 2 9 1
+  2 G 1 3 8 2
+  3 G 2 4 7 3
+  4 A 3 5 0 4
+  5 A 4 6 0 5
+  6 A 5 7 0 6
+  7 C 6 8 3 7
+  8 C 7 9 2 8
+  9 C 8 0 1 9
+
+  """
+
+test "rows that are read still count from 1" with scenarios {
+  with_tool(() => {
+    scenarios.write_file("fold.txt", hairpin_ct)
+    expect run_command("fold.txt --start 1397 --to brackets")
+      == CommandResult { stdout: ">A hairpin\nGGGAAACCC\n(((...)))\n" }
+  })
+}

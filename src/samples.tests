@@ -1,7 +1,7 @@
 // Strands for the other modules' tests.
 import random
 import ./drawing
-import ./strand { Pair, Strand }
+import ./strand { Pair, Start, Strand }
 
 // Each bulge bends the stem the same way, until it runs into itself.
 pub const curl: Text = "((((....".repeat(6) + "))))".repeat(6)
@@ -123,6 +123,7 @@ pub fn of_family(family: Family, size: u8, seed: u64) -> Strand {
 fn letters(size: Size) -> Text { "GCAUUGA".repeat(size).first_bytes(size) }
 
 // Writes a strand as the program's input.
-pub fn to_input(sample: Strand) -> Text {
-  "{sample.letters}\n" + sample.pairs().map(pair => "{pair.left + 1} {pair.right + 1}\n").join("")
+pub fn to_input(sample: Strand, start: Start = 1) -> Text {
+  "{sample.letters}\n"
+    + sample.pairs().map(pair => "{start + pair.left} {start + pair.right}\n").join("")
 }

@@ -181,7 +181,7 @@ fn listing_of(title: Str?, rows: [Row]) -> Listing {
 
 fn partner_of(row: Row, at: Size, strand_size: Size) -> Size? {
   if row.partner.to_int() == 0 { return none }
-  partner = lines.parse_position(row.partner, strand_size, row.line)
+  partner = lines.parse_position(row.partner, strand_size, start: 1, line: row.line)
   if partner == at {
     fail InvalidInput { line: row.line, message: "position {at + 1} can't pair with itself" }
   }
