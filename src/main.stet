@@ -22,7 +22,7 @@ data Options {
   no_untangle: Bool,                  // leave every loop as it is, even if branches collide
   any_letters: Bool,                  // allow all of A to Z, and not just A, C, G, U, T and N
   pick: Ordinal?,                     // use the Nth structure of a CT file, and not the first
-  start: strand.Start = 1,            // give the first letter the number N
+  start: strand.Start = 1,            // number the letters from N. Rows still count from 1
 }
 
 type Format = svg | brackets | ct | bpseq
@@ -112,7 +112,7 @@ fn convert(parsed: Input, options: Options) -> Output {
       text = brackets.to_text(parsed.strand, parsed.title) catch _ { fail Failure.too_few_kinds }
       Output { text }
     }
-    :ct => Output { text: tables.to_ct(parsed.strand, parsed.title) }
+    :ct => Output { text: tables.to_ct(parsed.strand, parsed.title, options.start) }
     :bpseq => Output { text: tables.to_bpseq(parsed.strand) }
   }
 }

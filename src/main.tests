@@ -449,6 +449,7 @@ test "whatever is written as text reads back the same" (
   last: u8,
   pair_count: u8,
   any_letters: Bool,
+  start: Start,
 ) with scenarios {
   var rng = random.new(seed), letters = ""
   allowed = if any_letters { "ABCDEFGHIJKLMNOPQRSTUVWXYZ" } else { "ACGUTN" }
@@ -463,6 +464,13 @@ test "whatever is written as text reads back the same" (
     for format in text_formats {
       written = printed_by("--to {format} {option}", heading + samples.to_input(sample))
       expect input.parse(written, any_letters).map(found => found.strand) == [sample]
+
+      // Renumbered text reads back with or without its --start.
+      listed = heading + samples.to_input(sample, start)
+      renumbered = printed_by("--to {format} {option} --start {start}", listed)
+      for reading in [1, start] {
+        expect input.parse(renumbered, any_letters, reading) == input.parse(written, any_letters)
+      }
     }
   })
 }
@@ -642,5 +650,18 @@ test "rows that are read still count from 1" with scenarios {
     scenarios.write_file("fold.txt", hairpin_ct)
     expect run_command("fold.txt --start 1397 --to brackets")
       == CommandResult { stdout: ">A hairpin\nGGGAAACCC\n(((...)))\n" }
+  })
+}
+
+test "written rows count from 1, and CT's original number is the new one" with scenarios {
+  with_tool(() => {
+    listed = ">A piece\nGAC\n1397-1399\n"
+    expect run_command("--start 1397 --to ct", input: listed)
+      == CommandResult { stdout: "3 A piece\n1 G 0 2 3 1397\n2 A 1 3 0 1398\n3 C 2 0 1 1399\n" }
+    expect run_command("--start 1397 --to bpseq", input: listed)
+      == CommandResult { stdout: "1 G 3\n2 A 0\n3 C 1\n" }
+
+    // The original numbers that were read, which begin at 101, play no part.
+    expect printed_by("--start 1397 --pick 2 --to ct", folds).lines()[1] == "1 G 0 2 8 1397"
   })
 }

@@ -6,7 +6,7 @@
 //     3 C 1      3 C 2 0 1 3
 import ./input { Input }
 import ./lines { InvalidInput, Line }
-import ./strand { Pair, Strand, are_bases }
+import ./strand { Pair, Start, Strand, are_bases }
 
 table Form | row: Str {
   bpseq    | "a BPSEQ row: position, letter, and partner or 0"
@@ -227,7 +227,8 @@ pub fn to_bpseq(strand: Strand) -> Text {
   text
 }
 
-pub fn to_ct(strand: Strand, title: Str?) -> Text {
+// Only the original number counts from `start`. Rows have to run 1, 2, 3 to be read back.
+pub fn to_ct(strand: Strand, title: Str?, start: Start) -> Text {
   var text = "{strand.size()}"
   if title is some(name) { text.add(" {name}") }
   text.add("\n")
@@ -235,7 +236,8 @@ pub fn to_ct(strand: Strand, title: Str?) -> Text {
     position = at + 1
     next = if position < strand.size() { position + 1 } else { 0 }
     letter = Char(strand.letters[at])
-    text.add("{position} {letter} {position - 1} {next} {partner_number(partner)} {position}\n")
+    original = start + at
+    text.add("{position} {letter} {position - 1} {next} {partner_number(partner)} {original}\n")
   }
 
   text

@@ -62,3 +62,11 @@ grep -q 'Overlap remains at' tangled.svg
 "$PROGRAM" genome.txt --to ct | "$PROGRAM" --to brackets | "$PROGRAM" --to bpseq > genome.bpseq
 awk '$1 < $3 { print $1, $3 }' genome.bpseq | sort | cmp - drawn
 "$PROGRAM" genome.bpseq | cmp - genome.svg
+
+# Renumbered from the highest start, the genome has the same rungs and arcs, and still reads back.
+awk 'NR == 1 { print; next } { printf "%d %d\n", $1 + 999999998, $2 + 999999998 }' genome.txt > far.txt
+"$PROGRAM" far.txt --start 999999999 -o far.svg
+grep -E 'class="(rung|arc)"' genome.svg > joins
+grep -E 'class="(rung|arc)"' far.svg | cmp - joins
+expect_count 1 '<title>U1000034942<' far.svg
+"$PROGRAM" far.txt --start 999999999 --to ct | "$PROGRAM" | cmp - genome.svg
