@@ -84,6 +84,15 @@ pub fn draw(strand: Strand, max_growth: Growth? = none, start: Start = 1) -> Dra
   }
 }
 
+// Renumbering a strand moves no letter, rung or arc, and changes no overlap.
+pub proof fn renumbering_moves_nothing(strand: Strand, growth: Growth?, one: Start, other: Start) {
+  require strand.size() > 0
+
+  claim if draw(strand, growth, one) returns first and draw(strand, growth, other) returns second {
+    identical(second, Drawing { ..first, start: other, labels: second.labels })
+  }
+}
+
 // Keeps the natural shapes unless untangling leaves fewer letters in overlaps.
 fn arrange(loops: [Loop], split: Split, max_growth: Growth?) -> Attempt {
   claim if structure.is_tree(loops) { result.layout.shows(loops[0].to) }

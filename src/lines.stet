@@ -40,7 +40,10 @@ pub fn check_bases(letters: Str, line: Int, any_letters: Bool) {
 
 // Reads a position that counts from `start`, and returns it counted from 0.
 pub fn parse_position(digits: Str, strand_size: Size, start: Start, line: Int) -> Size {
-  claim if succeeds { result < strand_size }
+  claim if succeeds { result < strand_size and digits.to_int() == start + result }
+  claim every position in 0..strand_size {
+    if digits.to_int() == start + position { succeeds }
+  }
 
   last = start + strand_size - 1
   if digits.to_int() is some(number) and start <= number <= last { return number - start }

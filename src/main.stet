@@ -76,6 +76,8 @@ fn run(options: Options) {
     options.any_letters or strand.are_bases(drawn.strand.letters)
   }
 
+  claim before svg.render(drawn, _) { drawn.start == options.start }
+
   source = read_source(options.file) catch e { fail Failure.read_failed("{e}") }
   text = source.bytes.utf8_lossy()
   structures = input.parse(text, options.any_letters, options.start) catch InvalidInput(e) {
