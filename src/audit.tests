@@ -99,14 +99,17 @@ pub fn check_frame(picture: Picture) {
     + picture.halos
     + picture.letters.map(letter => Disc { center: letter.at, radius: letter.radius })
     + points.map(center => Disc { center, radius: 1.0 })
-    + picture.numbers.map(number => Disc {
-      center: number.center,
-      radius: max(5.5, 3.1 * F64(number.text.char_count())),
-    })
 
   for Disc { center, radius } in discs {
     expect corner.x < center.x - radius and center.x + radius < far_corner.x
     expect corner.y < center.y - radius and center.y + radius < bottom
+  }
+
+  // A long number is wider, but no taller. Its type is 11 pixels high.
+  for viewer.Number { text, center, .. } in picture.numbers {
+    half_width = max(5.5, 3.1 * F64(text.char_count()))
+    expect corner.x < center.x - half_width and center.x + half_width < far_corner.x
+    expect corner.y < center.y - 11.0 and center.y + 11.0 < bottom
   }
 }
 

@@ -665,3 +665,7 @@ test "written rows count from 1, and CT's original number is the new one" with s
     expect printed_by("--start 1397 --pick 2 --to ct", folds).lines()[1] == "1 G 0 2 8 1397"
   })
 }
+
+test "a number of ten digits at the top of the picture is inside the frame" with scenarios {
+  audit_renumbering(samples.of_family(:knotted, 0, 0), :off, 999_999_878)
+}
