@@ -1,5 +1,49 @@
 # Reviews
 
+## 2027-01-09, at 89f2f29, a second look
+
+**No bug found.** This review looked where the one below didn't, and its five gaps still stand.
+
+### What was tried
+- `--max-growth`, from 1 to the largest integer, and `--no-untangle`: 6,000 generated strands at eight
+  settings each. None crashed or took over 3 s, and none kept an overlap at 100 or more.
+- 21 regular shapes, such as spirals, combs, stars, trees, one long stem and one huge loop, at about
+  300, 3,000 and 30,000 letters. Also 1,000 strands of 3,000 letters that repeat a random motif.
+- 1,500 pictures measured in Chromium, with its own text widths. No number covered a letter or another
+  number, and nothing left the frame. Of 14 long or odd titles, only 40 copies of `Ǆ` were cut off.
+- 40,000 more strands, searched for covered letters, lost numbers and wholly hidden arcs. Those were
+  found only in pictures that report an overlap, and never with the default options.
+- About 380 control, space and other characters, at each place in a title. Each SVG was well-formed XML,
+  and came back the same through CT and brackets. Marks that end in `(inf)` or `(nan)` stay marks.
+- CT and BPSEQ cut short at every byte. Each was refused, or was a whole structure in itself. BPSEQ has
+  no count, so it can lose an unpaired tail unnoticed.
+- Terminals, named pipes, slow and closed streams, folders, odd file names, an input that's replaced
+  during a run, and Ctrl-C. An old output survives a refusal or a Ctrl-C, and keeps its permissions.
+
+### For the owner to decide
+README.md or NOTES.md names both of these gaps.
+
+1. **A long chain of bulges takes minutes, and prints nothing meanwhile.** For 30,000 letters, README.md
+   gives a few seconds, or half a minute with 2,000 loops in a chain. This strand has 10,000, and took
+   4 min 48 s. With stems of three pairs it took 54 s. No natural fold is likely to look like this.
+
+       python3 -c "print('A' * 30000); print('(.' * 10000 + ')' * 10000)" | rnadraw -o chain.svg
+
+2. **In a picture with an overlap, an arc can be wholly hidden.** With `--no-untangle`, none of the arc
+   5–23 of this strand shows. Both its letters are in the reported overlap, and the caption gives the pair.
+
+       GGCAUAUAUUAGGAGGUACCUUAAUCGGGUUAAAACCCUUAUCGUUACUCGGAU
+       [((([[{)))((<(((BAAC)]](}{>]{)b[[)a<](ac[})}])(])>()))
+
+Two blemishes aren't named anywhere:
+- A higher `--max-growth` can leave more overlap, as it did for 26 of the 6,000 strands, each time going
+  from 2 to 3. One of 1,922 letters had no overlap at 2, and 59 letters in overlaps at 3.
+- In a tangle, the mark 5′ or 3′ can be written on top of a letter. With `--no-untangle`, 3′ covers
+  letter 33 of this strand, which is in the reported overlap.
+
+      AACUGUCACGGUUCUGGUAAUGCAGGAAUUGCCAGACACGCA
+      ....((...).(.....(..(((...))).((...)))))..
+
 ## 2027-01-09, at 0fb895e, after `--start`
 
 **No bug found.**
