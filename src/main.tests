@@ -669,3 +669,37 @@ test "written rows count from 1, and CT's original number is the new one" with s
 test "a number of ten digits at the top of the picture is inside the frame" with scenarios {
   audit_renumbering(samples.of_family(:knotted, 0, 0), :off, 999_999_878)
 }
+
+fn break_refusal(line: Int, position: Int) -> CommandResult {
+  refusal(
+    "line {line}: the strand breaks after position {position}, and only one strand can be read"
+  )
+}
+
+test "two strands in a CT file are refused, even if another structure is picked" with scenarios {
+  with_tool(() => {
+    duplex = "4 duplex\n1 G 0 2 4 1\n2 G 1 0 3 2\n3 C 0 4 2 1\n4 C 3 0 1 2\n"
+    expect run_command("--to ct", input: duplex) == break_refusal(3, 2)
+
+    one = "3 one\n1 G 0 2 3 1\n2 A 1 3 0 2\n3 C 2 0 1 3\n"
+    two = "4 two\n1 G 0 2 4 1\n2 G 1 3 0 2\n3 A 2 4 0 3\n4 C 0 0 1 1\n"
+    scenarios.write_file("folds.txt", one + two)
+    expect run_command("folds.txt --pick 1 --start 1397") == break_refusal(9, 3)
+  })
+}
+
+test "a ring isn't a break, and nor is a field that isn't a number" with scenarios {
+  with_tool(() => {
+    ring = "4 ring\n1 G 4 2 4 0\n2 A - - 0 0\n3 A 2 4 0 0\n4 C 3 1 1 0\n"
+    expect run_command("--to ct", input: ring)
+      == CommandResult { stdout: "4 ring\n1 G 0 2 4 1\n2 A 1 3 0 2\n3 A 2 4 0 3\n4 C 3 0 1 4\n" }
+  })
+}
+
+test "a row that isn't named back is reported ahead of a break" with scenarios {
+  with_tool(() => {
+    duplex = "4 duplex\n1 G 0 0 0 1\n2 G 0 3 0 1\n3 A 2 4 4 2\n4 C 3 0 0 3\n"
+    expect run_command("--to brackets", input: duplex)
+      == refusal("line 4: position 3 names 4, but 4 names 0")
+  })
+}
