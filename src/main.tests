@@ -703,3 +703,46 @@ test "a row that isn't named back is reported ahead of a break" with scenarios {
       == refusal("line 4: position 3 names 4, but 4 names 0")
   })
 }
+
+// How a CT file's rows show the link from one letter to the next.
+table Link    | next: Str | previous: Str {
+  joined      | "7"       | "7"
+  unnumbered  | "-"       | "0x"
+  no_next     | "0"       | "7"
+  no_previous | "7"       | "00"
+  cut         | "0"       | "0"
+}
+
+fn ct_with(links: [Link], is_ring: Bool) -> Text {
+  size = links.size + 1
+  end = if is_ring { "1" } else { "0" }
+  rows = List.filled_by(size, at => {
+    "{at + 1} A {links.get(at - 1)?.previous else end} {links.get(at)?.next else end} 0 0\n"
+  })
+
+  "{size}\n{rows.join("")}"
+}
+
+test "a CT file is used only if each of its structures is one unbroken strand" (
+  structures: List<(List<Link>, Bool)>,
+  format: Format,
+  pick: u8,
+  start: Start,
+) with scenarios {
+  var text = ct_with([:joined], false), expected: CommandResult? = none
+  for (links, is_ring) in structures {
+    if expected is none
+        and links.find_where(link => link is not :joined | :unnumbered) is some(at) {
+      line_before = text.lines().size + 2 + at
+      expected = break_refusal(line_before + if links[at] is :no_previous { 1 } else { 0 }, at + 1)
+    }
+
+    text += ct_with(links, is_ring)
+  }
+
+  with_tool(() => {
+    options = "--to {format.name} --start {start} --pick {1 + pick % (structures.size + 1)}"
+    expect run_command("{options} -o old.svg", input: text) == (expected else CommandResult {})
+    expect (read_file("old.svg") == "old") == (expected is not none)
+  })
+}
