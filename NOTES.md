@@ -21,6 +21,7 @@
 11. The round brackets that are written are exactly the pairs drawn as ladders.
 12. Renumbering a strand moves no letter, rung or arc.
 13. A letter has the same number everywhere in the picture and in the report of overlaps.
+14. A CT file that marks a break is never drawn or written as one strand.
 
 ## Other rules
 - The input is one text: letters with marks or listed pairs after them, BPSEQ, or CT. Its form is told
@@ -43,7 +44,11 @@
 - Each BPSEQ or CT structure in turn is refused for a malformed row or a stray letter, then for a wrong
   count, which names the heading's line, then for a partner that's out of range or the letter itself.
   Failing those in the whole file, the first row whose partner doesn't name it back is refused.
-- A mistake in any structure refuses the file, whichever is picked. `--pick` above the count exits with 1.
+- Failing every other mistake in the file, the first CT row that marks a break is refused. The message
+  gives its line and the position before the break, which is the earlier break if the row marks two. Any
+  spelling of zero, such as `00`, marks one.
+- A mistake in any structure refuses the file, whichever is picked. Failing that, `--pick` above the count
+  exits with 1.
 - Written brackets take their kinds in order. Each takes a largest nested set of the pairs that are
   left, with the same tie as the ladders. If 30 kinds aren't enough, nothing is written.
 - A pair that is listed twice, in either order, counts once.

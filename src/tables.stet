@@ -13,13 +13,28 @@ table Form | row: Str {
   ct       | "a CT row: position, letter, previous, next, partner or 0, and original number"
 }
 
-// A row's fields, as they were written.
-data Row { line: Int, position: Str, letter: Str, partner: Str }
+// A row's fields, as they were written. Only CT has `previous` and `next`.
+data Row {
+  line: Int,
+  position: Str,
+  letter: Str,
+  previous: Str? = none,
+  next: Str? = none,
+  partner: Str,
+}
+
+// The row on `line` says that a strand ends after this many letters, though more follow.
+data Break { line: Int, after: Size }
 
 // Letters, and the partners that their rows name, which may not name them back. Positions count
 // from 0.
-data Listing { title: Text?, letters: Text, partners: List<Size?>, line_numbers: List<Int> }
-  where 0 < letters.size == partners.size, every at, partner in partners { partner != at }
+data Listing {
+  title: Text?,
+  letters: Text,
+  partners: List<Size?>,
+  line_numbers: List<Int>,
+  first_break: Break?,
+} where 0 < letters.size == partners.size, every at, partner in partners { partner != at }
 
 const preamble_words: List<Text> = ["Filename", "Organism", "Accession", "Citation"]
 
@@ -68,7 +83,16 @@ pub fn read(all: [Line], any_letters: Bool) -> List<Input> {
     :ct => read_ct_file(all, any_letters)
   }
 
-  listings.map(listing => Input { title: listing.title, strand: pair_up(listing) })
+  structures = listings.map(listing => Input { title: listing.title, strand: pair_up(listing) })
+
+  // Every other mistake in the file is reported ahead of a break.
+  for listing in listings {
+    Break { line, after } = listing.first_break else continue
+    message = "the strand breaks after position {after}, and only one strand can be read"
+    fail InvalidInput { line, message }
+  }
+
+  structures
 }
 
 fn first_field(line: Line) -> Str { line.content.words().first() else panic("a line is blank") }
@@ -128,20 +152,28 @@ fn read_ct(heading: Line, body: [Line], any_letters: Bool) -> Listing {
 }
 
 fn row_in(line: Line, form: Form) -> Row? {
-  (position, letter, partner) = match (form, line.content.words().list()) {
-    (:bpseq, [position, letter, partner]) => (position, letter, partner)
-    (:ct, [position, letter, _, _, partner, _]) => (position, letter, partner)
+  Line { number, content, .. } = line
+  row = match (form, content.words().list()) {
+    (:bpseq, [position, letter, partner]) => Row { line: number, position, letter, partner }
+    (:ct, [position, letter, previous, next, partner, _]) => Row {
+      line: number,
+      position,
+      letter,
+      previous,
+      next,
+      partner,
+    }
     else => return none
   }
 
-  if not (is_number(position)
-      and letter.size == 1
-      and letter[0].is_letter()
-      and is_number(partner)) {
+  if not (is_number(row.position)
+      and row.letter.size == 1
+      and row.letter[0].is_letter()
+      and is_number(row.partner)) {
     return none
   }
 
-  Row { line: line.number, position, letter, partner }
+  row
 }
 
 fn read_rows(body: [Line], form: Form, any_letters: Bool) -> List<Row> {
@@ -176,7 +208,17 @@ fn listing_of(title: Str?, rows: [Row]) -> Listing {
     partners.push(partner_of(row, at, rows.size))
   }
 
-  Listing { title, letters, partners, line_numbers: rows.map(row => row.line) }
+  line_numbers = rows.map(row => row.line)
+  Listing { title, letters, partners, line_numbers, first_break: first_break(rows) }
+}
+
+fn first_break(rows: [Row]) -> Break? {
+  for after in 1..rows.size {
+    if rows[after - 1].next?.to_int() == 0 { return Break { line: rows[after - 1].line, after } }
+    if rows[after].previous?.to_int() == 0 { return Break { line: rows[after].line, after } }
+  }
+
+  none
 }
 
 fn partner_of(row: Row, at: Size, strand_size: Size) -> Size? {

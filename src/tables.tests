@@ -92,8 +92,10 @@ test "a heading that looks like something else is still a heading" {
   expect reading_of("1 {title}\n1 G 0 0 0 1") == ">{title}> G"
 }
 
-test "the third, fourth and sixth fields are ignored, so two strands are read as one" {
-  expect reading_of("4\n1 G 0 2 4 1\n2 G 1 0 3 2\n3 C 0 4 2 1\n4 C 3 0 1 2") == "GGCC 1-4 2-3"
+test "the third, fourth and sixth fields are ignored unless they mark a break" {
+  expect reading_of("4\n1 G 0 2 4 1\n2 G 1 0 3 2\n3 C 0 4 2 1\n4 C 3 0 1 2")
+    == "3: the strand breaks after position 2, and only one strand can be read"
+  expect reading_of("4\n1 G 0 2 4 1\n2 G 1 3 3 2\n3 C 2 4 2 1\n4 C 3 0 1 2") == "GGCC 1-4 2-3"
   expect reading_of("2\n1 G - 99 2 -5\n2 C ? x 1 27a") == "GC 1-2"
 }
 
@@ -169,4 +171,18 @@ test "nothing but another structure may follow the rows" {
 test "a row that isn't named back comes after the other mistakes of every structure" {
   expect reading_of("2\n1 G 0 2 2 1\n2 C 1 0 0 2\n1\n1 G 0 0 1 1")
     == "5: position 1 can't pair with itself"
+}
+
+test "a row with 0 on both sides is blamed for the break before it" {
+  expect reading_of("3\n1 G 0 2 0 1\n\n2 A 0 0 0 2\n3 C 2 0 0 3")
+    == "4: the strand breaks after position 1, and only one strand can be read"
+}
+
+test "a break comes after every other mistake, even in a later structure" {
+  broken = "2\n1 G 0 0 0 1\n2 C 0 0 0 1\n"
+  expect reading_of("{broken}2\n1 G 0 2 2 1\n2 C 1 0 0 2") == "5: position 1 names 2, but 2 names 0"
+  expect reading_of("{broken}1\n1 G 0 0 2 1") == "5: position 2 isn't between 1 and 1"
+  expect reading_of("{broken}2\n1 G 0 0 0 1") == "4: the heading's count is 2, but it has 1 row"
+  expect reading_of("{broken}1\n1 G 0 0 0") == "5: {bad_ct_row}"
+  expect reading_of("{broken}1\n1 X 0 0 0 1").starts_with("5: \"X\" isn't one of")
 }
