@@ -746,3 +746,19 @@ test "a CT file is used only if each of its structures is one unbroken strand" (
     expect (read_file("old.svg") == "old") == (expected is not none)
   })
 }
+
+const short_arc = """
+  AAAAAAAAAAAAAAAAAAAAAAAAAAAAAAAA
+  (.[)(.].[)(]().[\{)...]().}......
+  """
+
+test "a number isn't written across the only part of an arc that shows" with scenarios {
+  with_tool(() => {
+    expect run_command("--start 1391 -o s.svg", input: short_arc) == CommandResult {}
+    picture = saved_picture("s.svg")
+    ends = (picture.letters[8].at, picture.letters[11].at)
+    arc = picture.arcs.first_where(arc => (arc.from, arc.to) == ends)
+      else panic("1399-1402 has no arc")
+    expect showing.pixels_of(arc, picture, picture.numbers) >= 12.0
+  })
+}

@@ -11,8 +11,9 @@ pub data Line { from: Spot, to: Spot }
 pub data Disc { center: Spot, radius: F64 }
 pub data Curve { from: Spot, control: Spot, to: Spot }
 
-// The tick begins at the edge of the letter that's meant.
-pub data Number { text: Text, center: Spot, tick: Line }
+// A number or an end mark. The tick begins at the edge of the letter that's meant. The text and its
+// white edge fill a box of `half_size` around the center.
+pub data Number { text: Text, center: Spot, half_size: Spot, tick: Line }
 
 // A row of the caption or the title, which begins at the left end of its baseline.
 pub data Row { text: Text, start: Spot, font_size: F64 }
@@ -38,6 +39,8 @@ pub fn view(text: Str) -> Picture {
   ring = stroke_width(text, ".interlocked circle")
   ticks = elements(text, "tick")
   labels = elements(text, "number")
+  type_size = styled(text, ".number", "font-size")
+  white_edge = stroke_width(text, ".number") / 2.0
   Picture {
     frame: frame(text.lines()[0]),
     letters: elements(text, "letter ").map(element => Letter {
@@ -52,10 +55,14 @@ pub fn view(text: Str) -> Picture {
     arcs: elements(text, "arc").map(element => curve(element)),
     loops: ["hairpin", "bulge", "interior", "branching"].flat_map(kind => discs(text, kind)),
     halos: discs(text, "overlap"),
-    numbers: List.filled_by(labels.size, index => Number {
-      text: between(labels[index], ">", "<"),
-      center: spot_in(labels[index], "x", "y"),
-      tick: line(ticks[index]),
+    numbers: List.filled_by(labels.size, index => {
+      written = between(labels[index], ">", "<")
+      Number {
+        text: written,
+        center: spot_in(labels[index], "x", "y"),
+        half_size: ems_of(written) * (type_size / 2.0) + vec2(white_edge, white_edge),
+        tick: line(ticks[index]),
+      }
     }),
     title: rows(text, "title"),
     caption: rows(text, "caption"),
@@ -66,6 +73,16 @@ pub fn view(text: Str) -> Picture {
 
 pub fn Curve.spot_at(self, t: F64) -> Spot {
   @from * (1.0 - t).powi(2) + @control * (2.0 * t * (1.0 - t)) + @to * t.powi(2)
+}
+
+// The width and height of a label's type, in Helvetica.
+fn ems_of(label: Str) -> Spot {
+  vec2(label.char_list().sum(glyph => if glyph == '′' { 0.188 } else { 0.556 }), 0.74)
+}
+
+// This is 0 under the text or its white edge.
+pub fn Number.distance_to(self, at: Spot) -> F64 {
+  ((at - @center).abs() - @half_size).max(vec2(0.0, 0.0)).length()
 }
 
 pub fn between(text: Str, before: Str, after: Str) -> Text {
