@@ -37,15 +37,16 @@ pub fn check(picture: Picture, stderr: Str, sample: Strand, start: Start) {
 
   expect keeps_branch_order(picture, rungs)
   check_overlaps(picture, stderr, touching.contacts(picture, stops, rungs, rounding), start)
-  if picture.halos.is_empty() { check_arcs_show(picture) }
+  if picture.halos.is_empty() { check_arcs_show(picture, picture.numbers) }
   check_frame(picture)
   check_numbers(picture, start)
   check_named_pairs(picture, sample.pairs().filter(pair => not rungs.has(pair)), start)
 }
 
-pub fn check_arcs_show(picture: Picture) {
+// Enough of each arc lies outside the letters and `labels`, all taken together.
+pub fn check_arcs_show(picture: Picture, labels: [viewer.Number]) {
   for arc in picture.arcs {
-    expect showing.pixels_of(arc, picture) > 12.0 - showing.tolerance
+    expect showing.pixels_of(arc, picture, labels) > 12.0 - showing.tolerance
   }
 }
 

@@ -12,7 +12,7 @@ import ./viewer { Picture }
 
 // Every arc shows afterward, and the only ones that have changed are those that didn't before.
 fn check_widening(before: Picture, after: Picture) {
-  audit.check_arcs_show(after)
+  audit.check_arcs_show(after, labels: [])
   expect after.letters == before.letters and after.arcs.size == before.arcs.size
   for index, arc in before.arcs {
     expect after.arcs[index] == arc or showing.pixels_of(arc, before) < 12.0 + showing.tolerance

@@ -1,5 +1,8 @@
+import ./audit
 import ./drawing
 import ./samples
+import ./svg
+import ./viewer
 
 fn texts_for(brackets: Str) -> List<Text> {
   drawing.draw(samples.from_brackets(brackets)).labels.map(label => label.text)
@@ -123,5 +126,19 @@ test "the numbers rise, and each that has room is shown, however crowded the fir
 
     due = all.filter(number => number == start or number == 1400 or number == all.last())
     expect due.all(number => blocked.has(number) or numbers.has(number))
+  }
+}
+
+// Ten starts in a row give each letter its turn to be numbered.
+test "every arc shows in a picture with no overlap, however the strand is numbered" (
+  size: u8,
+  seed: u64,
+  digits: u8,
+) {
+  sample = samples.huddled(Int(size) / 4 + 120, seed)
+  first = 10.pow(digits % 9)
+  for start in first..first + 10 {
+    picture = viewer.view(svg.render(drawing.draw(sample, 100, start)))
+    if picture.halos.is_empty() { audit.check_arcs_show(picture, picture.numbers) }
   }
 }
