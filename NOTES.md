@@ -14,7 +14,7 @@
 5. Untangling never changes the order of the branches around a loop.
 6. If letters, the backbone or rungs still overlap, the picture tells me where.
 7. Unless I ask for any letters, nothing but A, C, G, U, T and N is ever drawn as a letter of my strand.
-8. In a picture with no overlap, I can see every interlocked pair's arc.
+8. In a picture with no overlap, I can see every interlocked pair's arc, however the strand is numbered.
 9. Whatever is written as text reads back as the same letters and the same pairs, given the same choice
    of `--any-letters`.
 10. The same title, letters and pairs give the same picture, whichever form they came in.
@@ -66,8 +66,10 @@
   in overlaps. It needn't be faster than README.md says.
 - A stem of one pair has a short neck, so its letters lie just off the circles beside it.
 - In a picture with no overlap, at least 12 pixels of each arc show outside every letter and its
-  ring. An arc that would show less bows wider, to the same side, and may cross more. No letter, label
-  or other arc moves for it. In a picture with an overlap, no arc is widened.
+  ring. An arc that would show less bows wider, to the same side, and may cross more. No letter or
+  other arc moves for it. Those 12 pixels also lie outside all the numbers and end marks, with their white
+  edges, but not their ticks. A label has no room where it would leave less, given the labels before it:
+  5′, then 3′, then the numbers in order. In a picture with an overlap, no arc is widened or given way to.
 - The first letter, the last, and each whose number is a multiple of ten are numbered. A number that has
   no room moves up to three letters along, and changes to match. If there's no room there either, it's
   left out. A number may move only to a letter that comes after the number before it. If it lands on a

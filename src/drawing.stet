@@ -72,15 +72,19 @@ pub fn draw(strand: Strand, max_growth: Growth? = none, start: Start = 1) -> Dra
   loops = structure.find_loops(strand.size(), split.nested)
   best = arrange(loops, split, max_growth)
   routed = arcs.route(best.layout, split.interlocked)
+
+  // Arcs are only kept in sight in a picture with no overlap.
+  is_clear = best.overlaps.is_empty()
+  in_sight: List<Arc> = if is_clear { cover.uncover(best.layout, routed) } else { [] }
   Drawing {
     strand,
     start,
     rungs: split.nested,
-    arcs: if best.overlaps.is_empty() { cover.uncover(best.layout, routed) } else { routed },
+    arcs: if is_clear { in_sight } else { routed },
     loops,
     layout: best.layout,
     overlaps: best.overlaps,
-    labels: labels.place(best.layout, split.nested, start),
+    labels: labels.place(best.layout, split.nested, in_sight, start),
   }
 }
 

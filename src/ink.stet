@@ -1,5 +1,6 @@
 // How large things come out in the picture.
-import ./layout { Layout, letter_radius }
+import vectors { vec2 }
+import ./layout { Layout, Vec, letter_radius }
 import ./strand { Pair }
 
 pub const pixels_per_step = 24.0
@@ -19,4 +20,17 @@ pub fn letter_radii(placed: Layout, interlocked: [Pair]) -> List<F64> {
   List.filled_by(placed.letters.size, letter => {
     letter_radius + if arc_ends.has(letter) { ring_radius } else { outline_radius }
   })
+}
+
+// The box that a label's text fills, with its white edge.
+pub data Patch { center: Vec, half_size: Vec }
+
+pub fn Patch.in_pixels(self) -> Patch {
+  Patch { center: @center.map(pixels), half_size: @half_size * pixels_per_step }
+}
+
+// Returns the distance to the nearest edge. Inside the box, it's negative.
+pub fn Patch.distance_to(self, at: Vec) -> F64 {
+  beyond = (at - @center).abs() - @half_size
+  beyond.max(vec2(0.0, 0.0)).length() + min(max(beyond.x, beyond.y), 0.0)
 }

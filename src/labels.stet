@@ -1,7 +1,10 @@
 // Numbers the strand, and marks its ends, in places where the labels cover nothing.
 import math { pi }
 import vectors { vec2 }
+import ./arcs { Arc }
+import ./cover { Watch }
 import ./grid { Grid }
+import ./ink { Patch }
 import ./layout { Layout, Vec, letter_radius }
 import ./strand { Pair, Start }
 
@@ -16,8 +19,11 @@ const shifts = [0, 1, -1, 2, -2, 3, -3]
 const tick_lengths = [0.3, 0.8, 1.4]
 const turns_each_way = 12
 
-// Things that a label has to keep clear of, as discs.
-type Obstacles { discs: List<(Vec, F64)>, nearby: Grid }
+// An end's mark that has no room nearby goes out by this much at each try.
+const tick_growth = 0.6
+
+// Things that a label has to keep clear of, as discs, and the arcs that it mustn't hide.
+type Obstacles { discs: List<(Vec, F64)>, nearby: Grid, arcs: Watch }
 
 // The label gives its own letter's number, which is at most three from the first letter's, the last
 // letter's or a multiple of ten.
@@ -34,21 +40,20 @@ pub spec fn are_in_order(numbers: [Label]) -> Bool {
   every next in 1..numbers.size { numbers[next - 1].letter < numbers[next].letter }
 }
 
-// The labels of the two ends come first, and then the numbers.
-pub fn place(placed: Layout, rungs: [Pair], start: Start) -> List<Label> {
+// The labels of the two ends come first, and then the numbers. They leave enough to see of each arc
+// that's `in_sight`.
+pub fn place(placed: Layout, rungs: [Pair], in_sight: [Arc], start: Start) -> List<Label> {
   claim result.size >= 2
   claim result[0].text == "5′" and result[0].letter == 0
   claim result[1].text == "3′" and result[1].letter == placed.letters.size - 1
   claim every label in result[2..] { label.is_true_number(placed.letters.size, start) }
   claim are_in_order(result[2..])
 
-  var obstacles = obstacles_of(placed, rungs), labels = List<Label>()
+  var obstacles = obstacles_of(placed, rungs, in_sight), labels = List<Label>()
   forward = directions_of_travel(placed)
   last = placed.letters.size - 1
   for (text, letter, away) in [("5′", 0, -forward[0]), ("3′", last, forward[last])] {
-    // The ends are marked even in a tangle.
-    label = obstacles.find_room(text, letter, placed.letters[letter], away)
-      else label_toward(text, letter, placed.letters[letter], away, tick_lengths[0])
+    label = obstacles.mark_end(text, letter, placed.letters[letter], away)
     obstacles.add_label(label)
     labels.push(label)
   }
@@ -102,15 +107,19 @@ fn label_toward(text: Str, letter: Size, at: Vec, direction: Vec, tick_length: F
   Label { text, letter, tick, center: tip + direction * to_edge, half_size }
 }
 
-// Returns discs that cover a label's text and its tick.
-fn Label.discs(self) -> List<(Vec, F64)> {
+fn Label.patch(self) -> Patch { Patch { center: @center, half_size: @half_size } }
+
+fn Label.text_discs(self) -> List<(Vec, F64)> {
   reach = vec2(max(@half_size.x - 0.15, 0.0), 0.0)
-  text = List.filled_by(5, i => (@center + reach * (F64(i) / 2.0 - 1.0), 0.3))
-  text + List.filled_by(5, i => (@tick.0.mix(@tick.1, F64(i + 1) / 5.0), 0.03))
+  List.filled_by(5, i => (@center + reach * (F64(i) / 2.0 - 1.0), 0.3))
 }
 
-fn obstacles_of(placed: Layout, rungs: [Pair]) -> Obstacles {
-  var obstacles = Obstacles { discs: [], nearby: Grid.new(1.0) }
+fn Label.tick_discs(self) -> List<(Vec, F64)> {
+  List.filled_by(5, i => (@tick.0.mix(@tick.1, F64(i + 1) / 5.0), 0.03))
+}
+
+fn obstacles_of(placed: Layout, rungs: [Pair], in_sight: [Arc]) -> Obstacles {
+  var obstacles = Obstacles { discs: [], nearby: Grid.new(1.0), arcs: Watch.new(placed, in_sight) }
   for at in placed.letters { obstacles.add(at, letter_radius) }
   for next in 1..placed.backbone.size {
     obstacles.add_line(placed.backbone[next - 1].at, placed.backbone[next].at)
@@ -133,24 +142,61 @@ fn Obstacles.add_line(edit self, from: Vec, to: Vec) {
 }
 
 fn Obstacles.add_label(edit self, label: Label) {
-  for (at, radius) in label.discs() { @add(at, max(radius, 0.14)) }
+  for (at, radius) in label.text_discs() + label.tick_discs() { @add(at, max(radius, 0.14)) }
+  @arcs.add(label.patch())
 }
 
 fn Obstacles.has_room(self, at: Vec, radius: F64) -> Bool {
   @nearby.find_near(at, index => (@discs[index].0 - at).length() < @discs[index].1 + radius) is none
 }
 
+// Whether these discs of the label touch nothing, and it hides no arc.
+fn Obstacles.fits(self, label: Label, discs: [(Vec, F64)]) -> Bool {
+  discs.all(((center, radius)) => @has_room(center, radius)) and @arcs.allows(label.patch())
+}
+
 // Prefers a short tick, and then a direction that's near `preferred`.
 fn Obstacles.find_room(self, text: Str, letter: Size, at: Vec, preferred: Vec) -> Label? {
   for tick_length in tick_lengths {
-    for turn in 0..=turns_each_way {
-      for side in [1.0, -1.0] {
-        direction = preferred.rotate(layout.direction(side * pi * F64(turn) / F64(turns_each_way)))
-        label = label_toward(text, letter, at, direction, tick_length)
-        if label.discs().all(((center, radius)) => @has_room(center, radius)) { return label }
-      }
+    for direction in directions_from(preferred) {
+      label = label_toward(text, letter, at, direction, tick_length)
+      if @fits(label, label.text_discs() + label.tick_discs()) { return label }
     }
   }
 
   none
+}
+
+// An end is marked even if there's no room nearby. Its mark may then lie on the strand's lines, or
+// else it goes farther out, on a tick that may cross them. Outside the drawing, there's always
+// room.
+fn Obstacles.mark_end(self, text: Str, letter: Size, at: Vec, away: Vec) -> Label {
+  if @find_room(text, letter, at, away) is some(label) { return label }
+
+  squeezed = label_toward(text, letter, at, away, tick_lengths[0])
+  if @arcs.allows(squeezed.patch()) { return squeezed }
+
+  var tick_length = tick_lengths[1]
+  loop {
+    for direction in directions_from(away) {
+      label = label_toward(text, letter, at, direction, tick_length)
+      if @fits(label, label.text_discs()) { return label }
+    }
+
+    tick_length += tick_growth
+  }
+}
+
+// Goes all around, by turning farther and farther to each side.
+fn directions_from(preferred: Vec) -> List<Vec> {
+  var directions = List<Vec>()
+  for turn in 0..=turns_each_way {
+    for side in [1.0, -1.0] {
+      directions.push(
+        preferred.rotate(layout.direction(side * pi * F64(turn) / F64(turns_each_way)))
+      )
+    }
+  }
+
+  directions
 }

@@ -1,6 +1,8 @@
 import ./audit
-import ./drawing
+import ./drawing { Drawing }
 import ./samples
+import ./showing
+import ./strand { Strand }
 import ./svg
 import ./viewer
 
@@ -51,7 +53,7 @@ fn numbers_along_line(size: Size, blocked: [Size], start: Start = 1) -> List<Tex
     }
   }
 
-  place(Layout { backbone, letters, frames: [], circles: [] }, [], start)[2..]
+  place(Layout { backbone, letters, frames: [], circles: [] }, [], [], start)[2..]
     .map(label => label.text)
 }
 
@@ -135,10 +137,76 @@ test "every arc shows in a picture with no overlap, however the strand is number
   seed: u64,
   digits: u8,
 ) {
+  set_time_limit(120s)
   sample = samples.huddled(Int(size) / 4 + 120, seed)
   first = 10.pow(digits % 9)
   for start in first..first + 10 {
     picture = viewer.view(svg.render(drawing.draw(sample, 100, start)))
     if picture.halos.is_empty() { audit.check_arcs_show(picture, picture.numbers) }
   }
+}
+
+// Gives each two neighbors an arc, which only just shows, so that most labels have one in their
+// way.
+fn with_short_arcs(sample: Strand, start: Start) -> Drawing {
+  var picture = drawing.draw(sample, 100, start)
+  pairs = List.filled_by(sample.size() / 2, at => Pair { left: 2 * at, right: 2 * at + 1 })
+  picture.arcs = cover.uncover(picture.layout, arcs.route(picture.layout, pairs))
+  picture
+}
+
+test "labels give way to the arcs that they would hide, and to no others" (
+  size: u8,
+  seed: u64,
+  digits: u8,
+) {
+  start = 10.pow(digits % 9)
+  var picture = with_short_arcs(samples.branched(Int(size) / 8 + 10, seed), start)
+  if not picture.overlaps.is_empty() { return }
+
+  heedless = picture.labels
+  before = viewer.view(svg.render(picture))
+  picture.labels = place(picture.layout, picture.rungs, picture.arcs, start)
+  after = viewer.view(svg.render(picture))
+  audit.check_arcs_show(after, after.numbers)
+
+  // The first label that has moved came within about two pixels of hiding an arc.
+  moved = List
+      .filled_by(heedless.size, at => at)
+      .first_where(at => picture.labels.get(at) != heedless[at])
+    else return
+  padded = before.numbers[..moved + 1].map(number => viewer.Number {
+    ..number,
+    half_size: number.half_size + vec2(2.2, 0.6),
+  })
+
+  expect before.arcs.any(arc => showing.pixels_of(arc, before, padded) < 12.0 + showing.tolerance)
+}
+
+// The backbone is wound around the first letter, and an arc runs past where 5′ would go.
+test "an end's mark that has no room goes farther out, and doesn't hide an arc" {
+  letters: List<Vec> = [vec2(0.0, 0.0), vec2(-1.0, -0.8), vec2(-1.0, 0.8)]
+  var backbone =
+    [0.0, 1.0].map(x => layout.Point { at: vec2(x, 0.0), letter: 0, is_letter: x == 0.0 })
+  for turn in 0..=24 {
+    around = layout.direction(pi * F64(turn) / 12.0) * 0.6
+    backbone.push(layout.Point { at: around, letter: 0, is_letter: false })
+  }
+
+  for letter in 1..3 {
+    backbone.push(layout.Point { at: letters[letter], letter, is_letter: true })
+  }
+
+  placed = Layout { backbone, letters, frames: [], circles: [] }
+  arc = Arc {
+    pair: Pair { left: 1, right: 2 },
+    from: letters[1],
+    control: vec2(-1.0, 0.0),
+    to: letters[2],
+  }
+
+  expect distance_to_box(place(placed, [], [], 1)[0], arc.control) == 0.0
+
+  mark = place(placed, [], [arc], 1)[0]
+  expect [-0.4, -0.2, 0.0, 0.2, 0.4].all(y => distance_to_box(mark, vec2(-1.0, y)) > 0.0)
 }
