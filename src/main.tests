@@ -762,3 +762,19 @@ test "a number isn't written across the only part of an arc that shows" with sce
     expect showing.pixels_of(arc, picture, picture.numbers) >= 12.0
   })
 }
+
+const tangled_end = """
+  AACUGUCACGGUUCUGGUAAUGCAGGAAUUGCCAGACACGCA
+  ....((...).(.....(..(((...))).((...)))))..
+  """
+
+test "in a tangle, 3′ isn't written on a letter" with scenarios {
+  with_tool(() => {
+    expect run_command("--no-untangle -o s.svg", input: tangled_end)
+      == CommandResult { stderr: "rnadraw: overlap remains at 33-36, 40-42\n" }
+    picture = saved_picture("s.svg")
+    (mark, letter) = (picture.numbers[1], picture.letters[32])
+    expect mark.text == "3′"
+    expect mark.distance_to(letter.at) > letter.radius
+  })
+}
