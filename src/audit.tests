@@ -40,6 +40,7 @@ pub fn check(picture: Picture, stderr: Str, sample: Strand, start: Start) {
   if picture.halos.is_empty() { check_arcs_show(picture, picture.numbers) }
   check_frame(picture)
   check_numbers(picture, start)
+  check_labels_cover_nothing(picture)
   check_named_pairs(picture, sample.pairs().filter(pair => not rungs.has(pair)), start)
 }
 
@@ -50,8 +51,24 @@ pub fn check_arcs_show(picture: Picture, labels: [viewer.Number]) {
   }
 }
 
+// No label covers a letter or another label. A number's white edge may graze a letter's outline.
+pub fn check_labels_cover_nothing(picture: Picture) {
+  for index, label in picture.numbers {
+    is_mark = label.text.ends_with("′")
+    covered = picture.letters.filter(letter => {
+      label.distance_to(letter.at) < (if is_mark { letter.radius } else { 0.4 * step }) - rounding
+    })
+
+    expect covered == []
+    for other in picture.numbers[..index] {
+      apart = (label.center - other.center).abs() - label.half_size - other.half_size
+      expect max(apart.x, apart.y) > -rounding
+    }
+  }
+}
+
 // Each tick leaves the letter that its label names, no label is repeated, and the numbers rise.
-fn check_numbers(picture: Picture, start: Start) {
+pub fn check_numbers(picture: Picture, start: Start) {
   last = start + picture.letters.size - 1
   texts = picture.numbers.map(number => number.text)
   expect texts[..2] == ["5′", "3′"] and Set.of(texts).size == texts.size

@@ -210,3 +210,16 @@ test "an end's mark that has no room goes farther out, and doesn't hide an arc" 
   mark = place(placed, [], [arc], 1)[0]
   expect [-0.4, -0.2, 0.0, 0.2, 0.4].all(y => distance_to_box(mark, vec2(-1.0, y)) > 0.0)
 }
+
+test "in any tangle, both ends are marked inside the frame, and no label covers a letter" (
+  family: samples.Family,
+  size: u8,
+  seed: u64,
+  start: Start,
+) {
+  sample = samples.of_family(family, size, seed)
+  picture = viewer.view(svg.render(drawing.draw(sample, each(none, 1), start)))
+  audit.check_numbers(picture, start)
+  audit.check_frame(picture)
+  audit.check_labels_cover_nothing(picture)
+}
