@@ -22,6 +22,7 @@
 12. Renumbering a strand moves no letter, rung or arc.
 13. A letter has the same number everywhere in the picture and in the report of overlaps.
 14. A CT file that marks a break is never drawn or written as one strand.
+15. No number or end mark ever covers a letter.
 
 ## Other rules
 - The input is one text: letters with marks or listed pairs after them, BPSEQ, or CT. Its form is told
@@ -74,6 +75,10 @@
   no room moves up to three letters along, and changes to match. If there's no room there either, it's
   left out. A number may move only to a letter that comes after the number before it. If it lands on a
   letter that's due a number, it serves for both.
+- 5′ and 3′ are always shown, inside the frame, and each points at its own end. One that has no room nearby
+  stays beside its end, even on the backbone or a rung, unless it would cover a letter with its outline or
+  the other mark, or hide an arc. Then it goes to the nearest room farther out, on a tick that may cross
+  letters and lines. A number's white edge may graze a letter's outline.
 - Pointing at a letter shows its number and its partner.
 - The caption names the first 40 interlocked pairs, and has at most 12 rows of overlaps. The rest are
   still drawn or marked, and standard error lists every overlap.

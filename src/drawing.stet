@@ -84,7 +84,7 @@ pub fn draw(strand: Strand, max_growth: Growth? = none, start: Start = 1) -> Dra
     loops,
     layout: best.layout,
     overlaps: best.overlaps,
-    labels: labels.place(best.layout, split.nested, in_sight, start),
+    labels: labels.place(best.layout, split, in_sight, start),
   }
 }
 

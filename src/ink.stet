@@ -34,3 +34,12 @@ pub fn Patch.distance_to(self, at: Vec) -> F64 {
   beyond = (at - @center).abs() - @half_size
   beyond.max(vec2(0.0, 0.0)).length() + min(max(beyond.x, beyond.y), 0.0)
 }
+
+// Each disc is a center and a radius.
+pub fn Patch.touches_any(self, discs: [(Vec, F64)]) -> Bool {
+  discs.any(((center, radius)) => @distance_to(center) < radius)
+}
+
+pub fn Patch.overlaps(self, other: Patch) -> Bool {
+  Patch { ..self, half_size: @half_size + other.half_size }.distance_to(other.center) < 0.0
+}

@@ -6,7 +6,8 @@ import ./cover { Watch }
 import ./grid { Grid }
 import ./ink { Patch }
 import ./layout { Layout, Vec, letter_radius }
-import ./strand { Pair, Start }
+import ./nesting { Split }
+import ./strand { Start }
 
 // A tick runs from the letter's edge to the text, which fills a box around `center`.
 pub data Label { text: Text, letter: Size, tick: (Vec, Vec), center: Vec, half_size: Vec }
@@ -23,7 +24,12 @@ const turns_each_way = 12
 const tick_growth = 0.6
 
 // Things that a label has to keep clear of, as discs, and the arcs that it mustn't hide.
-type Obstacles { discs: List<(Vec, F64)>, nearby: Grid, arcs: Watch }
+type Obstacles {
+  discs: List<(Vec, F64)>,
+  nearby: Grid,
+  letters: List<(Vec, F64)>,  // These are the letters again, with their outlines and rings.
+  arcs: Watch,
+}
 
 // The label gives its own letter's number, which is at most three from the first letter's, the last
 // letter's or a multiple of ten.
@@ -42,18 +48,18 @@ pub spec fn are_in_order(numbers: [Label]) -> Bool {
 
 // The labels of the two ends come first, and then the numbers. They leave enough to see of each arc
 // that's `in_sight`.
-pub fn place(placed: Layout, rungs: [Pair], in_sight: [Arc], start: Start) -> List<Label> {
+pub fn place(placed: Layout, split: Split, in_sight: [Arc], start: Start) -> List<Label> {
   claim result.size >= 2
   claim result[0].text == "5′" and result[0].letter == 0
   claim result[1].text == "3′" and result[1].letter == placed.letters.size - 1
   claim every label in result[2..] { label.is_true_number(placed.letters.size, start) }
   claim are_in_order(result[2..])
 
-  var obstacles = obstacles_of(placed, rungs, in_sight), labels = List<Label>()
+  var obstacles = obstacles_of(placed, split, in_sight), labels = List<Label>()
   forward = directions_of_travel(placed)
   last = placed.letters.size - 1
   for (text, letter, away) in [("5′", 0, -forward[0]), ("3′", last, forward[last])] {
-    label = obstacles.mark_end(text, letter, placed.letters[letter], away)
+    label = obstacles.mark_end(text, letter, placed.letters[letter], away, labels)
     obstacles.add_label(label)
     labels.push(label)
   }
@@ -115,17 +121,27 @@ fn Label.text_discs(self) -> List<(Vec, F64)> {
 }
 
 fn Label.tick_discs(self) -> List<(Vec, F64)> {
-  List.filled_by(5, i => (@tick.0.mix(@tick.1, F64(i + 1) / 5.0), 0.03))
+  count = ((@tick.1 - @tick.0).length() / 0.3).ceil().to_int() else panic("a tick is finite")
+  pieces = max(count, 5)
+  List.filled_by(pieces, i => (@tick.0.mix(@tick.1, F64(i + 1) / F64(pieces)), 0.03))
 }
 
-fn obstacles_of(placed: Layout, rungs: [Pair], in_sight: [Arc]) -> Obstacles {
-  var obstacles = Obstacles { discs: [], nearby: Grid.new(1.0), arcs: Watch.new(placed, in_sight) }
+fn obstacles_of(placed: Layout, split: Split, in_sight: [Arc]) -> Obstacles {
+  radii = ink.letter_radii(placed, split.interlocked)
+  letters = List.filled_by(radii.size, letter => (placed.letters[letter], radii[letter]))
+  var obstacles = Obstacles {
+    discs: [],
+    nearby: Grid.new(1.0),
+    letters,
+    arcs: Watch.new(placed, in_sight),
+  }
+
   for at in placed.letters { obstacles.add(at, letter_radius) }
   for next in 1..placed.backbone.size {
     obstacles.add_line(placed.backbone[next - 1].at, placed.backbone[next].at)
   }
 
-  for pair in rungs {
+  for pair in split.nested {
     obstacles.add_line(placed.letters[pair.left], placed.letters[pair.right])
   }
 
@@ -167,20 +183,35 @@ fn Obstacles.find_room(self, text: Str, letter: Size, at: Vec, preferred: Vec) -
   none
 }
 
-// An end is marked even if there's no room nearby. Its mark may then lie on the strand's lines, or
-// else it goes farther out, on a tick that may cross them. Outside the drawing, there's always
-// room.
-fn Obstacles.mark_end(self, text: Str, letter: Size, at: Vec, away: Vec) -> Label {
+// An end is marked even if there's no room nearby. Its mark may then lie on the strand's lines, but
+// on no letter or `earlier` mark. Or else it goes farther out, on a tick that may cross the strand.
+// Outside the drawing, there's always room.
+fn Obstacles.mark_end(
+  self,
+  text: Str,
+  letter: Size,
+  at: Vec,
+  away: Vec,
+  earlier: [Label],
+) -> Label {
   if @find_room(text, letter, at, away) is some(label) { return label }
 
   squeezed = label_toward(text, letter, at, away, tick_lengths[0])
-  if @arcs.allows(squeezed.patch()) { return squeezed }
+  patch = squeezed.patch()
+  if not patch.touches_any(@letters)
+      and not earlier.any(mark => patch.overlaps(mark.patch()))
+      and @arcs.allows(patch) {
+    return squeezed
+  }
 
   var tick_length = tick_lengths[1]
   loop {
     for direction in directions_from(away) {
       label = label_toward(text, letter, at, direction, tick_length)
-      if @fits(label, label.text_discs()) { return label }
+      if @fits(label, label.text_discs())
+          and not earlier.any(mark => mark.patch().touches_any(label.tick_discs())) {
+        return label
+      }
     }
 
     tick_length += tick_growth

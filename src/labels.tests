@@ -1,8 +1,9 @@
+import random
 import ./audit
 import ./drawing { Drawing }
 import ./samples
 import ./showing
-import ./strand { Strand }
+import ./strand { Pair, Strand }
 import ./svg
 import ./viewer
 
@@ -39,6 +40,8 @@ test "each number is right, covers no letter or label, and is near the one befor
   expect previous >= letters.size - interval
 }
 
+const no_pairs = Split { nested: [], interlocked: [] }
+
 // Lays the strand along a line, and winds its backbone around the letters whose numbers are
 // `blocked`.
 fn numbers_along_line(size: Size, blocked: [Size], start: Start = 1) -> List<Text> {
@@ -53,7 +56,7 @@ fn numbers_along_line(size: Size, blocked: [Size], start: Start = 1) -> List<Tex
     }
   }
 
-  place(Layout { backbone, letters, frames: [], circles: [] }, [], [], start)[2..]
+  place(Layout { backbone, letters, frames: [], circles: [] }, no_pairs, [], start)[2..]
     .map(label => label.text)
 }
 
@@ -166,7 +169,8 @@ test "labels give way to the arcs that they would hide, and to no others" (
 
   heedless = picture.labels
   before = viewer.view(svg.render(picture))
-  picture.labels = place(picture.layout, picture.rungs, picture.arcs, start)
+  split = Split { nested: picture.rungs, interlocked: [] }
+  picture.labels = place(picture.layout, split, picture.arcs, start)
   after = viewer.view(svg.render(picture))
   audit.check_arcs_show(after, after.numbers)
 
@@ -205,9 +209,9 @@ test "an end's mark that has no room goes farther out, and doesn't hide an arc" 
     to: letters[2],
   }
 
-  expect distance_to_box(place(placed, [], [], 1)[0], arc.control) == 0.0
+  expect distance_to_box(place(placed, no_pairs, [], 1)[0], arc.control) == 0.0
 
-  mark = place(placed, [], [arc], 1)[0]
+  mark = place(placed, no_pairs, [arc], 1)[0]
   expect [-0.4, -0.2, 0.0, 0.2, 0.4].all(y => distance_to_box(mark, vec2(-1.0, y)) > 0.0)
 }
 
@@ -222,4 +226,54 @@ test "in any tangle, both ends are marked inside the frame, and no label covers 
   audit.check_numbers(picture, start)
   audit.check_frame(picture)
   audit.check_labels_cover_nothing(picture)
+}
+
+// The backbone runs straight from each letter to the next.
+fn layout_of(letters: [Vec]) -> Layout {
+  backbone = List.filled_by(letters.size, letter => layout.Point {
+    at: letters[letter],
+    letter,
+    is_letter: true,
+  })
+
+  Layout { backbone, letters, frames: [], circles: [] }
+}
+
+// Both ends are in the middle of the heap, and may be in just the same place.
+test "marks get out of a heap of letters, and cover neither those nor each other" (
+  size: u8,
+  apart: u8,
+  seed: u64,
+) {
+  var rng = random.new(seed)
+  side = 0.5 * F64(size).sqrt()
+  heap = List.filled_by(size, _ => vec2(rng.float() - 0.5, rng.float() - 0.5) * side)
+  letters = [vec2(0.0, 0.0)] + heap + [vec2(F64(apart % 8) / 10.0, 0.0)]
+  [first, second, ..] = place(layout_of(letters), no_pairs, [], 1) else panic("a mark is missing")
+  for (mark, end) in [(first, letters[0]), (second, letters[letters.size - 1])] {
+    expect letters.all(at => distance_to_box(mark, at) >= letter_radius)
+    expect (mark.tick.0 - end).length().is_near(letter_radius, 1e-6)
+    expect distance_to_box(mark, mark.tick.1) < 1e-6
+  }
+
+  gap = (first.center - second.center).abs() - first.half_size - second.half_size
+  expect max(gap.x, gap.y) >= 0.0
+}
+
+// Only the backbone is in the way, and the ends are too close for both marks to be beside them.
+test "a mark that has no room stays beside its end, unless it would cover the other mark" {
+  var placed = layout_of([vec2(0.0, 0.0), vec2(0.0, 0.1)])
+  bends = List.filled_by(25, turn => layout.direction(pi * F64(turn) / 12.0) * 0.6)
+  coil = ([vec2(0.6, 0.0)] + bends + [vec2(0.6, 0.1)]).map(at => layout.Point {
+    at,
+    letter: 0,
+    is_letter: false,
+  })
+
+  placed.backbone = [placed.backbone[0]] + coil + [placed.backbone[1]]
+  [first, second, ..] = place(placed, no_pairs, [], 1) else panic("a mark is missing")
+  expect (first.tick.1 - first.tick.0).length().is_near(tick_lengths[0], 1e-6)
+  expect first.center.x < 0.0 and first.center.y == 0.0
+  expect (second.tick.1 - second.tick.0).length() > tick_lengths[0] + 0.1
+  expect (second.center - first.center).length() > 0.6
 }
