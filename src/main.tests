@@ -778,3 +778,10 @@ test "in a tangle, 3′ isn't written on a letter" with scenarios {
     expect mark.distance_to(letter.at) > letter.radius
   })
 }
+
+test "a bare energy is refused with a message about energies" with scenarios {
+  with_tool(() => {
+    expect run_command("", input: "GGGAAACCC\n(((...))) -1.20\n")
+      == refusal("line 2: an energy goes in round brackets, such as (-1.20)")
+  })
+}
