@@ -204,3 +204,49 @@ test "marks, rows and the messages about them count from 1, whatever the start" 
     expect refusal_of(text, start) == refusal
   }
 }
+
+const energy_advice = "an energy goes in round brackets, such as (-1.20)"
+
+test "marks with an energy that isn't in round brackets get advice that works" (
+  seed: u64,
+  size: u8,
+  hundredths: i16,
+) {
+  var rng = random.new(seed)
+  sample = samples.scrambled(Int(size) % 30 + 2, Int(size) % 7, seed)
+  var marks = ""
+  for mark in brackets.marks_of(sample) {
+    marks += "{Char(mark)}" + one_of(["", "", " "], edit rng)
+  }
+
+  number = each("{hundredths}", (F64(hundredths) / 100.0).to_fixed(2))
+  line = "> A title\n{sample.letters}\n{marks}{each("", " ", "\t")}"
+  expect refusal_of("{line}{each(number, "[{number}]", "[ {number} ] # folded")}\n1 2")
+    == "3: {energy_advice}"
+  expect parse_one("{line}({number})").strand == sample
+}
+
+test "the advice on energies is given whatever the marks begin with, and whether or not they match" {
+  expect refusal_of("GG\nACC\n{each("A(.)a", ">...<", "(((((", "....[")} +0.5")
+    == "3: {energy_advice}"
+}
+
+test "a line that isn't a mark for each letter and then a number gets no advice on energies" {
+  line = each(
+    "(..) -1.20",
+    "(....) -1.20",
+    "(-.-) -1.20",
+    "(...) 2 4",
+    "(...) 2-4",
+    "(...) [-1.20",
+    "(...) -1.20]",
+    "(...) -1.20 kcal",
+    "(é.) -1.20",
+    "-1.20",
+  )
+  expect refusal_of("GGACC\n{line}") == "2: expected pairs of positions, such as 1 9 or 1-9"
+  expect refusal_of("GGCC\nAAaa -1.20")
+    == "2: expected only letters. Pairs go on lines of their own"
+  expect refusal_of("GAC\n{each("(.)", "1 3")}\n(.) -1.20")
+    == "3: expected pairs of positions, such as 1 9 or 1-9"
+}
