@@ -31,7 +31,9 @@
   after a `>` or after a CT heading's count. BPSEQ and CT have no `>` line.
 - A lone `>` is no title, so it has no row in the picture and isn't written. It's still the one `>` line
   that's allowed, and has to come before the letters.
-- An energy is only a number in round brackets, so a bare `-1.20` or a `[-1.20]` is refused.
+- An energy is only a number in round brackets, so a bare `-1.20` or a `[-1.20]` is refused. The message
+  says so if the line after the letters has a mark for each, one of them from `.([{<`, and then just that
+  number. The brackets needn't match.
 - `--start N`, from 1 to 999999999, is the first letter's number in the picture, the report of overlaps,
   listed pairs and the messages about them. Later numbers may pass 999999999. Marks, rows and the
   messages about them count from 1. The frame and the caption's rows change to fit longer numbers.

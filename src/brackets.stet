@@ -28,6 +28,23 @@ fn without_energy(content: Str) -> Str {
   if rest.strip_suffix(")")?.trim().to_float() is none { content } else { marks }
 }
 
+// Whether the line has a mark for each letter and then a number, bare or in square brackets. The
+// marks are counted off, since a dot or a [ could belong to either.
+pub fn has_bare_energy(content: Str, strand_size: Size) -> Bool {
+  var end = 0, marks = 0
+  while marks < strand_size {
+    byte = content.get(end) else return false
+    if is_mark(byte) { marks += 1 } else if not byte.is_space() { return false }
+    end += 1
+  }
+
+  energy = content[end..].trim()
+  number = energy.strip_prefix("[")?.strip_suffix("]") else energy
+  content[..end].find_in(telltale_set) is not none and number.trim().to_float() is not none
+}
+
+fn is_mark(byte: u8) -> Bool { byte == '.' or openers.has(byte) or closers.has(byte) }
+
 // Pairs each closing mark with the nearest open one of its kind.
 pub fn read(letters: Str, marks: Str, line: Int) -> Strand {
   claim if succeeds { result.letters == letters }
