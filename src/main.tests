@@ -785,3 +785,11 @@ test "a bare energy is refused with a message about energies" with scenarios {
       == refusal("line 2: an energy goes in round brackets, such as (-1.20)")
   })
 }
+
+test "text that would replace the input isn't called a picture" with scenarios {
+  with_tool(() => {
+    scenarios.write_file("s.txt", "GGGAAACCC\n(((...)))\n")
+    expect run_command("s.txt --to ct -o s.txt")
+      == CommandResult { exit_code: 2, stderr: "rnadraw: the output would replace the input\n" }
+  })
+}
