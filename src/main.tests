@@ -793,3 +793,16 @@ test "text that would replace the input isn't called a picture" with scenarios {
       == CommandResult { exit_code: 2, stderr: "rnadraw: the output would replace the input\n" }
   })
 }
+
+test "in every form, what can't be saved is called the output" with scenarios {
+  with_tool(() => {
+    to = "--to {each(Format.all).name}"
+    expect run_command("in {to} -o missing/new") == CommandResult {
+      exit_code: 3,
+      stderr: "rnadraw: can't write the output: \"missing/new\": no such file or folder\n",
+    }
+
+    expect run_command("in {to} -o in")
+      == CommandResult { exit_code: 2, stderr: "rnadraw: the output would replace the input\n" }
+  })
+}
