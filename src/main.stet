@@ -132,8 +132,8 @@ fn main() -> u8 {
         report(1, "--pick is too high: the input has {count.with_noun("structure")}")
       :too_few_kinds => report(1, "30 kinds of bracket aren't enough for these pairs. Try --to ct")
       :read_failed(message) => report(2, message)
-      :same_file => report(2, "the picture would replace the input")
-      :write_failed(message) => report(3, "can't write the picture: {message}")
+      :same_file => report(2, "the output would replace the input")
+      :write_failed(message) => report(3, "can't write the output: {message}")
     }
   }
 

@@ -33,7 +33,7 @@ test "each failure has its exit code, and leaves the files alone" with scenarios
     expect run_command("x -o old.svg")
       == CommandResult { exit_code: 2, stderr: "rnadraw: \"x\": no such file or folder\n" }
     expect run_command("in -o in")
-      == CommandResult { exit_code: 2, stderr: "rnadraw: the picture would replace the input\n" }
+      == CommandResult { exit_code: 2, stderr: "rnadraw: the output would replace the input\n" }
     expect run_command("in -o missing/new.svg").exit_code == 3
     expect read_file("old.svg") == "old" and read_file("in") == hairpin
   })
@@ -42,7 +42,7 @@ test "each failure has its exit code, and leaves the files alone" with scenarios
 test "the input isn't replaced under another spelling of its name" with scenarios {
   with_tool(() => {
     expect run_command(each("in -o ./in", "./in -o in", "--no-untangle --out in in"))
-      == CommandResult { exit_code: 2, stderr: "rnadraw: the picture would replace the input\n" }
+      == CommandResult { exit_code: 2, stderr: "rnadraw: the output would replace the input\n" }
     expect read_file("in") == hairpin
   })
 }

@@ -1,6 +1,6 @@
 #!/bin/sh
 set -eu
-# However the input file reaches $PROGRAM, and whatever name -o gives it, the picture doesn't replace
+# However the input file reaches $PROGRAM, and whatever name -o gives it, the output doesn't replace
 # it. Any other file is replaced, even a copy of the input.
 
 mkdir folder
@@ -28,7 +28,7 @@ for way in 'input' 'link' 'hard_link' '/dev/stdin < input' '< input' '< link' '<
   for out in input ./input folder/../input link hard_link; do
     draw "$way" "$out"
     cmp -s original input && cmp -s original "$out" && [ "$code" = 2 ] &&
-      [ "$(cat err)" = 'rnadraw: the picture would replace the input' ] ||
+      [ "$(cat err)" = 'rnadraw: the output would replace the input' ] ||
       failed "$way" "$out" "wasn't refused"
   done
 
