@@ -1,10 +1,7 @@
 # Notes
 
 ## Open questions about the spec
-- Should written rows be in the numbering of `--start`? Every position that's written was asked to be,
-  but rows are only read if they run 1, 2, 3, so they wouldn't read back, which breaks rule 9. For now
-  the rule wins: BPSEQ and CT count from 1, and only CT's last field, the original number, follows
-  `--start`. Renumbering the rest would mean reading such rows too.
+None.
 
 ## Rules that must always hold
 1. Every letter of my strand is drawn once, in strand order.
