@@ -13,6 +13,10 @@ fn with_tool(scene: fn()) {
   scenarios.run(main, autostart: false, files: [("in", hairpin), ("old.svg", "old")], scene)
 }
 
+fn refusal(message: Str, exit_code: Int = 1) -> CommandResult {
+  CommandResult { exit_code, stderr: "rnadraw: {message}\n" }
+}
+
 test "a file or standard input is drawn, and the picture is printed or saved" with scenarios {
   with_tool(() => {
     printed = run_command("in")
@@ -25,25 +29,33 @@ test "a file or standard input is drawn, and the picture is printed or saved" wi
 
 test "each failure has its exit code, and leaves the files alone" with scenarios {
   with_tool(() => {
-    expect run_command("-o old.svg", input: "GAC\n1 4") == CommandResult {
-      exit_code: 1,
-      stderr: "rnadraw: line 2: position 4 isn't between 1 and 3\n",
-    }
-
-    expect run_command("x -o old.svg")
-      == CommandResult { exit_code: 2, stderr: "rnadraw: \"x\": no such file or folder\n" }
-    expect run_command("in -o in")
-      == CommandResult { exit_code: 2, stderr: "rnadraw: the output would replace the input\n" }
+    expect run_command("-o old.svg", input: "GAC\n1 4")
+      == refusal("line 2: position 4 isn't between 1 and 3")
+    expect run_command("x -o old.svg") == refusal("\"x\": no such file or folder", exit_code: 2)
     expect run_command("in -o missing/new.svg").exit_code == 3
     expect read_file("old.svg") == "old" and read_file("in") == hairpin
   })
 }
 
-test "the input isn't replaced under another spelling of its name" with scenarios {
+test "output that can't be saved is reported alike in every form" with scenarios {
   with_tool(() => {
-    expect run_command(each("in -o ./in", "./in -o in", "--no-untangle --out in in"))
-      == CommandResult { exit_code: 2, stderr: "rnadraw: the output would replace the input\n" }
-    expect read_file("in") == hairpin
+    expect run_command("in --to {each(Format.all).name} -o missing/new")
+      == refusal("can't write the output: \"missing/new\": no such file or folder", exit_code: 3)
+  })
+}
+
+// test/input_is_kept.sh tries links and redirection too.
+test "no form of output replaces the input, however its name is spelled" with scenarios {
+  with_tool(() => {
+    text = each(hairpin, "GGGAAACCC\n(((...)))\n")
+    scenarios.write_file("in", text)
+    for to in [""] + Format.all.map(format => "--to {format.name}") {
+      for files in ["in -o in", "in -o ./in", "./in -o in", "--no-untangle --out in in"] {
+        expect run_command("{files} {to}")
+          == refusal("the output would replace the input", exit_code: 2)
+        expect read_file("in") == text and read_file("old.svg") == "old"
+      }
+    }
   })
 }
 
@@ -144,10 +156,7 @@ test "the default growth is 100" with scenarios {
 
 fn stray_letter(line: Int, letter: Str) -> CommandResult {
   advice = "A title begins with >, and --any-letters allows other letters"
-  CommandResult {
-    exit_code: 1,
-    stderr: "rnadraw: line {line}: \"{letter}\" isn't one of A, C, G, U, T or N. {advice}\n",
-  }
+  refusal("line {line}: \"{letter}\" isn't one of A, C, G, U, T or N. {advice}")
 }
 
 test "a name or a heading isn't drawn as part of the strand" with scenarios {
@@ -177,10 +186,8 @@ test "the six letters may be mixed, and --any-letters allows the rest" with scen
     expect run_command("--any-letters -o s.svg", input: modified) == CommandResult {}
     expect saved_letters("s.svg") == "GGIPAXCCC"
 
-    expect run_command("--any-letters", input: "GGIPAXCCC 1-9\n") == CommandResult {
-      exit_code: 1,
-      stderr: "rnadraw: line 1: expected only letters. Pairs go on lines of their own\n",
-    }
+    expect run_command("--any-letters", input: "GGIPAXCCC 1-9\n")
+      == refusal("line 1: expected only letters. Pairs go on lines of their own")
   })
 }
 
@@ -227,10 +234,6 @@ test "the last letter's number doesn't move back past the one before it" with sc
     expect saved_picture("s.svg").numbers.map(number => number.text)
       == ["5′", "3′", "1", "10", "20", "30", "40", "50", "60"]
   })
-}
-
-fn refusal(message: Str) -> CommandResult {
-  CommandResult { exit_code: 1, stderr: "rnadraw: {message}\n" }
 }
 
 test "the leftmost unmatched bracket is refused" with scenarios {
@@ -358,8 +361,6 @@ test "text is saved as a picture is, and reports no overlaps" with scenarios {
     curl = samples.to_input(samples.from_brackets(samples.curl))
     expect run_command("{to} --no-untangle -o new.txt", input: curl) == CommandResult {}
     expect read_file("new.txt") == run_command(to, input: curl).stdout
-    expect run_command("in {to} -o ./in").exit_code == 2 and read_file("in") == hairpin
-    expect run_command("in {to} -o missing/new.txt").exit_code == 3
   })
 }
 
@@ -783,26 +784,5 @@ test "a bare energy is refused with a message about energies" with scenarios {
   with_tool(() => {
     expect run_command("", input: "GGGAAACCC\n(((...))) -1.20\n")
       == refusal("line 2: an energy goes in round brackets, such as (-1.20)")
-  })
-}
-
-test "text that would replace the input isn't called a picture" with scenarios {
-  with_tool(() => {
-    scenarios.write_file("s.txt", "GGGAAACCC\n(((...)))\n")
-    expect run_command("s.txt --to ct -o s.txt")
-      == CommandResult { exit_code: 2, stderr: "rnadraw: the output would replace the input\n" }
-  })
-}
-
-test "in every form, what can't be saved is called the output" with scenarios {
-  with_tool(() => {
-    to = "--to {each(Format.all).name}"
-    expect run_command("in {to} -o missing/new") == CommandResult {
-      exit_code: 3,
-      stderr: "rnadraw: can't write the output: \"missing/new\": no such file or folder\n",
-    }
-
-    expect run_command("in {to} -o in")
-      == CommandResult { exit_code: 2, stderr: "rnadraw: the output would replace the input\n" }
   })
 }
