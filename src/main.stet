@@ -25,7 +25,7 @@ data Options {
   start: strand.Start = 1,            // number the letters from N. Rows still count from 1
 }
 
-type Format = svg | brackets | ct | bpseq
+internal type Format = svg | brackets | ct | bpseq
 type Ordinal = Int where it >= 1
 
 Options is cli.Cli {

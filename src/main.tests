@@ -7,15 +7,53 @@ import ./showing
 import ./strand { Start, Strand }
 import ./viewer
 
-const hairpin = "GGGAAACCC\n1 9\n2 8\n3 7\n"
+pub const hairpin = "GGGAAACCC\n1 9\n2 8\n3 7\n"
 
-fn with_tool(scene: fn()) {
+pub fn with_tool(scene: fn()) {
   scenarios.run(main, autostart: false, files: [("in", hairpin), ("old.svg", "old")], scene)
 }
 
-fn refusal(message: Str, exit_code: Int = 1) -> CommandResult {
+pub fn refusal(message: Str, exit_code: Int = 1) -> CommandResult {
   CommandResult { exit_code, stderr: "rnadraw: {message}\n" }
 }
+
+pub fn printed_by(arguments: Str, text: Str) -> Text {
+  printed = run_command(arguments, input: text)
+  expect printed.exit_code == 0
+  printed.stdout
+}
+
+pub fn saved_picture(path: Str) -> viewer.Picture {
+  viewer.view(read_file(path) else panic("nothing was saved"))
+}
+
+// A CT file of two structures.
+pub const folds = """
+      9  ENERGY = -1.2  fold #1
+      1 G\t   0    2    9  101
+      2 G\t   1    3    8  102
+      3 G\t   2    4    7  103
+      4 A\t   3    5    0  104
+      5 A\t   4    6    0  105
+      6 A\t   5    7    0  106
+      7 C\t   6    8    3  107
+      8 C\t   7    9    2  108
+      9 C\t   8    0    1  109
+
+      9  ENERGY = -0.4  fold #2
+      1 G\t   0    2    8  101
+      2 G\t   1    3    7  102
+      3 G\t   2    4    0  103
+      4 A\t   3    5    0  104
+      5 A\t   4    6    0  105
+      6 A\t   5    7    0  106
+      7 C\t   6    8    2  107
+      8 C\t   7    9    1  108
+      9 C\t   8    0    0  109
+
+  """
+
+pub const used_first = "rnadraw: using structure 1 of 2\n"
 
 test "a file or standard input is drawn, and the picture is printed or saved" with scenarios {
   with_tool(() => {
@@ -154,59 +192,6 @@ test "the default growth is 100" with scenarios {
   })
 }
 
-fn stray_letter(line: Int, letter: Str) -> CommandResult {
-  advice = "A title begins with >, and --any-letters allows other letters"
-  refusal("line {line}: \"{letter}\" isn't one of A, C, G, U, T or N. {advice}")
-}
-
-test "a name or a heading isn't drawn as part of the strand" with scenarios {
-  with_tool(() => {
-    expect run_command("", input: "my hairpin\nGGGAAACCC\n1-9 2-8 3-7\n") == stray_letter(1, "m")
-    expect run_command("", input: "tRNA\nGGGAAACCC\n1-9 2-8 3-7\n") == stray_letter(1, "R")
-
-    scenarios.write_file("s.txt", "> A hairpin\nGGGAAACCC\n\nPairs\n1-9 2-8 3-7\n")
-    expect run_command("s.txt -o s.svg") == stray_letter(4, "P")
-    expect read_file("s.svg") is none
-  })
-}
-
-fn saved_picture(path: Str) -> viewer.Picture {
-  viewer.view(read_file(path) else panic("nothing was saved"))
-}
-
-fn saved_letters(path: Str) -> Text { saved_picture(path).letters.map(mark => mark.name).join("") }
-
-test "the six letters may be mixed, and --any-letters allows the rest" with scenarios {
-  with_tool(() => {
-    mixed = "> my hairpin\nGgT Nna   # mixed styles\nAcC\n1-9 2-8 3-7\n"
-    expect run_command("-o s.svg", input: mixed) == CommandResult {}
-    expect saved_letters("s.svg") == "GgTNnaAcC"
-
-    modified = "GGIPAXCCC\n1-9 2-8 3-7\n"
-    expect run_command("--any-letters -o s.svg", input: modified) == CommandResult {}
-    expect saved_letters("s.svg") == "GGIPAXCCC"
-
-    expect run_command("--any-letters", input: "GGIPAXCCC 1-9\n")
-      == refusal("line 1: expected only letters. Pairs go on lines of their own")
-  })
-}
-
-test "each of A to Z is drawn or else refused, in either case" with scenarios {
-  with_tool(() => {
-    for capital in "ABCDEFGHIJKLMNOPQRSTUVWXYZ".chars {
-      for letter in ["{capital}", "{capital.lower_ascii()}"] {
-        text = "> Any title\nGGG # any comment\nA{letter}A CCC\n1-9\n"
-        asked = run_command("--any-letters", input: text)
-        expect viewer.view(asked.stdout).letters.map(mark => mark.name).join("")
-          == "GGGA{letter}ACCC"
-
-        is_base = capital is 'A' | 'C' | 'G' | 'U' | 'T' | 'N'
-        expect run_command("", input: text) == if is_base { asked } else { stray_letter(3, letter) }
-      }
-    }
-  })
-}
-
 const side_by_side = """
   CUUACAACCGUCAUUUGAGGGGGACUCCUGG
   1-19 3-7 5-17 6-11 8-31 9-20 10-12 21-29 22-25 23-27 28-30
@@ -233,85 +218,6 @@ test "the last letter's number doesn't move back past the one before it" with sc
     expect run_command("-o s.svg", input: crowded_end) == CommandResult {}
     expect saved_picture("s.svg").numbers.map(number => number.text)
       == ["5′", "3′", "1", "10", "20", "30", "40", "50", "60"]
-  })
-}
-
-test "the leftmost unmatched bracket is refused" with scenarios {
-  with_tool(() => {
-    expect run_command("", input: ">A hairpin\nGGGAAACCC\n(((...))]\n")
-      == refusal("line 3: \"(\" at position 1 has no partner")
-  })
-}
-
-test "the kind of bracket doesn't decide what's a ladder" with scenarios {
-  with_tool(() => {
-    listed = run_command("", input: "GGGAAGGACCCAACC\n1-11 2-10 3-9 6-15 7-14\n")
-    expect viewer.view(listed.stdout).rungs.size == 3
-    marks = each("(((..[[.)))..]]", "[[[..((.]]]..))", "A\{<..ZZ.>}a..zz")
-    expect run_command("", input: "GGGAAGGACCCAACC\n{marks}\n") == listed
-  })
-}
-
-test "a row that isn't named back is refused" with scenarios {
-  with_tool(() => {
-    rows = "1 G 9\n2 G 8\n3 G 7\n4 A 0\n5 A 0\n6 A 0\n7 C 3\n8 C 0\n9 C 1\n"
-    expect run_command("", input: rows) == refusal("line 2: position 2 names 8, but 8 names 0")
-  })
-}
-
-const folds = """
-      9  ENERGY = -1.2  fold #1
-      1 G\t   0    2    9  101
-      2 G\t   1    3    8  102
-      3 G\t   2    4    7  103
-      4 A\t   3    5    0  104
-      5 A\t   4    6    0  105
-      6 A\t   5    7    0  106
-      7 C\t   6    8    3  107
-      8 C\t   7    9    2  108
-      9 C\t   8    0    1  109
-
-      9  ENERGY = -0.4  fold #2
-      1 G\t   0    2    8  101
-      2 G\t   1    3    7  102
-      3 G\t   2    4    0  103
-      4 A\t   3    5    0  104
-      5 A\t   4    6    0  105
-      6 A\t   5    7    0  106
-      7 C\t   6    8    2  107
-      8 C\t   7    9    1  108
-      9 C\t   8    0    0  109
-
-  """
-
-const used_first = "rnadraw: using structure 1 of 2\n"
-
-test "the first structure is used with a note, or the one that's picked without" with scenarios {
-  with_tool(() => {
-    first = run_command("", input: ">ENERGY = -1.2  fold #1\n{hairpin}")
-    second = run_command("", input: ">ENERGY = -0.4  fold #2\nGGGAAACCC\n1-8 2-7\n")
-    expect run_command("", input: folds)
-      == CommandResult { stdout: first.stdout, stderr: used_first }
-    expect run_command("--pick 1", input: folds) == first
-    expect run_command("--pick 2", input: folds) == second
-    expect run_command("in --pick 1") == run_command("in")
-  })
-}
-
-test "a structure that isn't there can't be picked" with scenarios {
-  with_tool(() => {
-    expect run_command("--pick 3 -o old.svg", input: folds)
-      == refusal("--pick is too high: the input has 2 structures")
-    expect run_command("in --pick 2") == refusal("--pick is too high: the input has 1 structure")
-    for wrong in ["0", "-1", "x"] { expect run_command("in --pick {wrong}").exit_code == 2 }
-    expect read_file("old.svg") == "old"
-  })
-}
-
-test "a mistake in a structure that isn't used still refuses the file" with scenarios {
-  with_tool(() => {
-    expect run_command(each("", "--pick 1"), input: folds.replace("9    1  108", "9    0  108"))
-      == refusal("line 13: position 1 names 8, but 8 names 0")
   })
 }
 
@@ -438,12 +344,6 @@ test "30 kinds of bracket are written, and if more are needed nothing is" with s
 
 // Each could make a CT heading look like something else.
 const awkward_titles: List<Text> = ["G 0", "G 0 0 0 1", "2", "#1  a\tb", "> é", "(.)", "Citation"]
-
-fn printed_by(arguments: Str, text: Str) -> Text {
-  printed = run_command(arguments, input: text)
-  expect printed.exit_code == 0
-  printed.stdout
-}
 
 test "whatever is written as text reads back the same" (
   seed: u64,
@@ -671,83 +571,6 @@ test "a number of ten digits at the top of the picture is inside the frame" with
   audit_renumbering(samples.of_family(:knotted, 0, 0), :off, 999_999_878)
 }
 
-fn break_refusal(line: Int, position: Int) -> CommandResult {
-  refusal(
-    "line {line}: the strand breaks after position {position}, and only one strand can be read"
-  )
-}
-
-test "two strands in a CT file are refused, even if another structure is picked" with scenarios {
-  with_tool(() => {
-    duplex = "4 duplex\n1 G 0 2 4 1\n2 G 1 0 3 2\n3 C 0 4 2 1\n4 C 3 0 1 2\n"
-    expect run_command("--to ct", input: duplex) == break_refusal(3, 2)
-
-    one = "3 one\n1 G 0 2 3 1\n2 A 1 3 0 2\n3 C 2 0 1 3\n"
-    two = "4 two\n1 G 0 2 4 1\n2 G 1 3 0 2\n3 A 2 4 0 3\n4 C 0 0 1 1\n"
-    scenarios.write_file("folds.txt", one + two)
-    expect run_command("folds.txt --pick 1 --start 1397") == break_refusal(9, 3)
-  })
-}
-
-test "a ring isn't a break, and nor is a field that isn't a number" with scenarios {
-  with_tool(() => {
-    ring = "4 ring\n1 G 4 2 4 0\n2 A - - 0 0\n3 A 2 4 0 0\n4 C 3 1 1 0\n"
-    expect run_command("--to ct", input: ring)
-      == CommandResult { stdout: "4 ring\n1 G 0 2 4 1\n2 A 1 3 0 2\n3 A 2 4 0 3\n4 C 3 0 1 4\n" }
-  })
-}
-
-test "a row that isn't named back is reported ahead of a break" with scenarios {
-  with_tool(() => {
-    duplex = "4 duplex\n1 G 0 0 0 1\n2 G 0 3 0 1\n3 A 2 4 4 2\n4 C 3 0 0 3\n"
-    expect run_command("--to brackets", input: duplex)
-      == refusal("line 4: position 3 names 4, but 4 names 0")
-  })
-}
-
-// How a CT file's rows show the link from one letter to the next.
-table Link    | next: Str | previous: Str {
-  joined      | "7"       | "7"
-  unnumbered  | "-"       | "0x"
-  no_next     | "0"       | "7"
-  no_previous | "7"       | "00"
-  cut         | "0"       | "0"
-}
-
-fn ct_with(links: [Link], is_ring: Bool) -> Text {
-  size = links.size + 1
-  end = if is_ring { "1" } else { "0" }
-  rows = List.filled_by(size, at => {
-    "{at + 1} A {links.get(at - 1)?.previous else end} {links.get(at)?.next else end} 0 0\n"
-  })
-
-  "{size}\n{rows.join("")}"
-}
-
-test "a CT file is used only if each of its structures is one unbroken strand" (
-  structures: List<(List<Link>, Bool)>,
-  format: Format,
-  pick: u8,
-  start: Start,
-) with scenarios {
-  var text = ct_with([:joined], false), expected: CommandResult? = none
-  for (links, is_ring) in structures {
-    if expected is none
-        and links.find_where(link => link is not :joined | :unnumbered) is some(at) {
-      line_before = text.lines().size + 2 + at
-      expected = break_refusal(line_before + if links[at] is :no_previous { 1 } else { 0 }, at + 1)
-    }
-
-    text += ct_with(links, is_ring)
-  }
-
-  with_tool(() => {
-    options = "--to {format.name} --start {start} --pick {1 + pick % (structures.size + 1)}"
-    expect run_command("{options} -o old.svg", input: text) == (expected else CommandResult {})
-    expect (read_file("old.svg") == "old") == (expected is not none)
-  })
-}
-
 const short_arc = """
   AAAAAAAAAAAAAAAAAAAAAAAAAAAAAAAA
   (.[)(.].[)(]().[\{)...]().}......
@@ -777,12 +600,5 @@ test "in a tangle, 3′ isn't written on a letter" with scenarios {
     (mark, letter) = (picture.numbers[1], picture.letters[32])
     expect mark.text == "3′"
     expect mark.distance_to(letter.at) > letter.radius
-  })
-}
-
-test "a bare energy is refused with a message about energies" with scenarios {
-  with_tool(() => {
-    expect run_command("", input: "GGGAAACCC\n(((...))) -1.20\n")
-      == refusal("line 2: an energy goes in round brackets, such as (-1.20)")
   })
 }
