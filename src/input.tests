@@ -65,6 +65,10 @@ test "the first stray letter is reported, and not the mistakes on later lines" {
   expect refusal_of("GC\nAu yX\n{later}").starts_with("2: \"y\" isn't one of")
 }
 
+test "a late title is reported ahead of a mistake in the listed pairs, even an earlier one" {
+  expect refusal_of("GAC\n1 9\n> late") == "3: there can be one title, before the letters"
+}
+
 test "a line that isn't whole pairs is refused" {
   line = each("1", "1 2 3", "-1 2", "1 -2", "(1 2", "1.5 2", "((.))", "ACGU")
   expect refusal_of("GGAACC\n5 6\n{line}") == "3: expected pairs of positions, such as 1 9 or 1-9"

@@ -110,3 +110,13 @@ test "written rows count from 1, and CT's original number is the new one" with s
     expect printed_by("--start 1397 --pick 2 --to ct", folds).lines()[1] == "1 G 0 2 8 1397"
   })
 }
+
+test "a heading that looks like a row is kept, and the original numbers are replaced"
+    with scenarios {
+  with_tool(() => {
+    ct = "4 A 5\n1 G 0 2 4 101\n2 A 1 3 0 102\n3 a 2 4 0 103\n4 C 3 0 1 104\n"
+    expect run_command("--start 1397 --to ct", input: ct) == CommandResult {
+      stdout: "4 A 5\n1 G 0 2 4 1397\n2 A 1 3 0 1398\n3 a 2 4 0 1399\n4 C 3 0 1 1400\n",
+    }
+  })
+}

@@ -4,6 +4,23 @@ import ../main { Format, folds, hairpin, refusal, saved_picture, used_first, wit
 import ../strand { Start }
 import ../viewer
 
+// Titles and listed pairs
+
+test "comments, carriage returns and the ways to list a pair may be mixed" with scenarios {
+  with_tool(() => {
+    mixed = "> A tie #1\rGGAA # first half\rCCUU\r(8, 3), 4,7\r1-6 2-5\r6 1\r"
+    expect run_command("--to brackets", input: mixed)
+      == CommandResult { stdout: ">A tie #1\nGGAACCUU\n(([[))]]\n" }
+  })
+}
+
+test "a lone > uses up the title's line" with scenarios {
+  with_tool(() => {
+    expect run_command("", input: ">\n> A hairpin\nGAC\n(.)\n")
+      == refusal("line 2: there can be one title, before the letters")
+  })
+}
+
 // Letters
 
 fn stray_letter(line: Int, letter: Str) -> CommandResult {
@@ -57,6 +74,20 @@ test "each of A to Z is drawn or else refused, in either case" with scenarios {
 
 // Marks
 
+test "marks may begin with a letter, under a strand that begins like a preamble" with scenarios {
+  with_tool(() => {
+    expect run_command("--any-letters --to brackets", input: "Citation\nA(.. ..)a (-0.5)\n")
+      == CommandResult { stdout: "Citation\n((....))\n" }
+  })
+}
+
+test "the first unknown mark is refused, even if it isn't ASCII" with scenarios {
+  with_tool(() => {
+    expect run_command("", input: "GGACC\n(é-\n")
+      == refusal("line 2: \"é\" at position 2 isn't a dot or a bracket")
+  })
+}
+
 test "the leftmost unmatched bracket is refused" with scenarios {
   with_tool(() => {
     expect run_command("", input: ">A hairpin\nGGGAAACCC\n(((...))]\n")
@@ -77,6 +108,8 @@ test "a bare energy is refused with a message about energies" with scenarios {
   with_tool(() => {
     expect run_command("", input: "GGGAAACCC\n(((...))) -1.20\n")
       == refusal("line 2: an energy goes in round brackets, such as (-1.20)")
+    expect run_command("", input: "GG\nACC\nA(.)a [ -1.20 ]\n")
+      == refusal("line 3: an energy goes in round brackets, such as (-1.20)")
   })
 }
 
@@ -104,6 +137,8 @@ test "the first structure is used with a note, or the one that's picked without"
 test "a structure that isn't there can't be picked" with scenarios {
   with_tool(() => {
     expect run_command("--pick 3 -o old.svg", input: folds)
+      == refusal("--pick is too high: the input has 2 structures")
+    expect run_command("--pick 3", input: "1 one\n1 G 0 0 0 1\n2 two\n1 G 0 2 2 1\n2 C 1 0 1 2\n")
       == refusal("--pick is too high: the input has 2 structures")
     expect run_command("in --pick 2") == refusal("--pick is too high: the input has 1 structure")
     for wrong in ["0", "-1", "x"] { expect run_command("in --pick {wrong}").exit_code == 2 }
@@ -135,6 +170,13 @@ test "two strands in a CT file are refused, even if another structure is picked"
     two = "4 two\n1 G 0 2 4 1\n2 G 1 3 0 2\n3 A 2 4 0 3\n4 C 0 0 1 1\n"
     scenarios.write_file("folds.txt", one + two)
     expect run_command("folds.txt --pick 1 --start 1397") == break_refusal(9, 3)
+  })
+}
+
+test "a break is reported ahead of a --pick that's too high" with scenarios {
+  with_tool(() => {
+    expect run_command("--pick 2", input: "3\n1 G 0 2 0 1\n2 A 00 0 0 2\n3 C 2 0 0 3\n")
+      == break_refusal(3, 1)
   })
 }
 
