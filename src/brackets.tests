@@ -19,7 +19,7 @@ test marks_in {
 }
 
 // The partner of each mark, counted from 1, or the mistake.
-fn reading_of(marks: Str, size: Size) -> Text {
+fn partners_in(marks: Str, size: Size) -> Text {
   strand = read("A".repeat(size), marks, 1) catch e { return e.message }
   "{strand.partners.map(partner => (partner else -1) + 1)}"
 }
@@ -31,15 +31,15 @@ test "each of the 30 kinds pairs only with itself" {
 }
 
 test "an unknown mark is refused first, then a wrong count, then an unmatched bracket" {
-  expect reading_of("(.-é", 3) == "\"-\" at position 3 isn't a dot or a bracket"
-  expect reading_of("(é-", 3) == "\"é\" at position 2 isn't a dot or a bracket"
-  expect reading_of("(...", 3) == "expected 3 marks, one for each letter, but found 4"
-  expect reading_of("(.", 3) == "expected 3 marks, one for each letter, but found 2"
-  expect reading_of("(..", 3) == "\"(\" at position 1 has no partner"
+  expect partners_in("(.-é", 3) == "\"-\" at position 3 isn't a dot or a bracket"
+  expect partners_in("(é-", 3) == "\"é\" at position 2 isn't a dot or a bracket"
+  expect partners_in("(...", 3) == "expected 3 marks, one for each letter, but found 4"
+  expect partners_in("(.", 3) == "expected 3 marks, one for each letter, but found 2"
+  expect partners_in("(..", 3) == "\"(\" at position 1 has no partner"
 }
 
 // A slow model, which takes out two marks of a kind whenever no other of that kind is between them.
-fn reading_by_erasing(marks: Str) -> Text {
+fn partners_by_erasing(marks: Str) -> Text {
   var remaining = marks.char_list(), partners = List.filled(marks.size, 0)
   for (open, close) in [('(', ')'), ('<', '>'), ('Z', 'z')] {
     for span in 1..marks.size {
@@ -62,7 +62,9 @@ test "every short line of three kinds is read as the model reads it" {
   var shorter: List<Text> = [""]
   for size in 1..=5 {
     shorter = shorter.flat_map(start => ".()<>Zz".char_list().map(mark => "{start}{mark}"))
-    for marks in shorter { expect reading_of(marks, size) == reading_by_erasing(marks) }
+    for marks in shorter {
+      expect partners_in(marks, size) == partners_by_erasing(marks)
+    }
   }
 }
 

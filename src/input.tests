@@ -1,4 +1,5 @@
 import random
+import ./readings { reading_of }
 import ./samples
 
 fn parse_one(text: Str, any_letters: Bool = false) -> Input {
@@ -8,11 +9,6 @@ fn parse_one(text: Str, any_letters: Bool = false) -> Input {
 
 fn pairs_in(text: Str) -> List<(Int, Int)> {
   parse_one(text).strand.pairs().map(pair => (pair.left + 1, pair.right + 1))
-}
-
-fn refusal_of(text: Str, start: Start = 1) -> Text {
-  _ = parse(text, start: start) catch e { return "{e.line}: {e.message}" }
-  "accepted"
 }
 
 test "a title, comments, and letters on several lines" {
@@ -25,7 +21,7 @@ test "a title, comments, and letters on several lines" {
 test "a lone > is no title, but a second > line is still refused" {
   expect parse_one("{each(">", " > \t")}\nGAC").title is none
   expect parse_one("> # 1\nGAC").title == "# 1"
-  expect refusal_of(each(">\n> b\nGC", "> a\n>\nGC", ">\n>\nGC", "GC\n>"))
+  expect reading_of(each(">\n> b\nGC", "> a\n>\nGC", ">\n>\nGC", "GC\n>"))
     == "2: there can be one title, before the letters"
 }
 
@@ -41,43 +37,43 @@ test "each way to write pairs" {
 expect pairs_in("A") == []
 
 test "a mistake is reported with its line" {
-  expect refusal_of(each("", "# nothing", "1 2")) == "1: expected the strand's letters"
-  expect refusal_of("GC\n> late") == "2: there can be one title, before the letters"
-  expect refusal_of("> a\n> b\nGC") == "2: there can be one title, before the letters"
-  expect refusal_of(each("GC 1 2", "GÇ"))
+  expect reading_of(each("", "# nothing", "1 2")) == "1: expected the strand's letters"
+  expect reading_of("GC\n> late") == "2: there can be one title, before the letters"
+  expect reading_of("> a\n> b\nGC") == "2: there can be one title, before the letters"
+  expect reading_of(each("GC 1 2", "GÇ"))
     == "1: expected only letters. Pairs go on lines of their own"
-  expect refusal_of("GAC\n0 2") == "2: position 0 isn't between 1 and 3"
-  expect refusal_of("GAC\n1 4") == "2: position 4 isn't between 1 and 3"
-  expect refusal_of("GAC\n1 99999999999999999999")
+  expect reading_of("GAC\n0 2") == "2: position 0 isn't between 1 and 3"
+  expect reading_of("GAC\n1 4") == "2: position 4 isn't between 1 and 3"
+  expect reading_of("GAC\n1 99999999999999999999")
     == "2: position 99999999999999999999 isn't between 1 and 3"
-  expect refusal_of("GAC\n2 2") == "2: position 2 can't pair with itself"
-  expect refusal_of("GAC\n1 3\n\n3 2") == "4: position 3 is already paired with 1"
+  expect reading_of("GAC\n2 2") == "2: position 2 can't pair with itself"
+  expect reading_of("GAC\n1 3\n\n3 2") == "4: position 3 is already paired with 1"
 }
 
 test "a line with a stray letter and another mistake is refused for the other" {
-  expect refusal_of(each("GGIPAXCCC 1-9", "my hairpin 2", "tRNA-Phe", "mÇ"))
+  expect reading_of(each("GGIPAXCCC 1-9", "my hairpin 2", "tRNA-Phe", "mÇ"))
     == "1: expected only letters. Pairs go on lines of their own"
-  expect refusal_of("GAC\n1 3\nmore") == "3: expected pairs of positions, such as 1 9 or 1-9"
+  expect reading_of("GAC\n1 3\nmore") == "3: expected pairs of positions, such as 1 9 or 1-9"
 }
 
 test "the first stray letter is reported, and not the mistakes on later lines" {
   later = each("Z", "GC 1 2", "> late", "1 99")
-  expect refusal_of("GC\nAu yX\n{later}").starts_with("2: \"y\" isn't one of")
+  expect reading_of("GC\nAu yX\n{later}").starts_with("2: \"y\" isn't one of")
 }
 
 test "a late title is reported ahead of a mistake in the listed pairs, even an earlier one" {
-  expect refusal_of("GAC\n1 9\n> late") == "3: there can be one title, before the letters"
+  expect reading_of("GAC\n1 9\n> late") == "3: there can be one title, before the letters"
 }
 
 test "a line that isn't whole pairs is refused" {
   line = each("1", "1 2 3", "-1 2", "1 -2", "(1 2", "1.5 2", "((.))", "ACGU")
-  expect refusal_of("GGAACC\n5 6\n{line}") == "3: expected pairs of positions, such as 1 9 or 1-9"
+  expect reading_of("GGAACC\n5 6\n{line}") == "3: expected pairs of positions, such as 1 9 or 1-9"
 }
 
 test "damaged input is read or refused" (position: u8, replacement: Char) {
   valid = "> t\nGGGAAACCC # c\n1 9\n2-8, (3, 7)\n"
   at = Int(position) % valid.size
-  _ = refusal_of("{valid[..at]}{replacement}{valid[at + 1..]}")
+  _ = reading_of("{valid[..at]}{replacement}{valid[at + 1..]}")
 }
 
 const alphabet = "ABCDEFGHIJKLMNOPQRSTUVWXYZabcdefghijklmnopqrstuvwxyz"
@@ -121,12 +117,6 @@ test "a strand that's written out is read back the same" (seed: u64, last: u8, p
   expect read_back.partners == sample.partners
 }
 
-// The strand and its title, or the mistake and its line.
-fn reading_of(text: Str) -> Text {
-  parsed = parse_one(text) catch e { return "{e.line}: {e.message}" }
-  "{parsed.title else ""}\n{samples.to_input(parsed.strand)}"
-}
-
 test "how the lines end makes no difference to what's read" (seed: u64, last: u8, pairs: u8) {
   var rng = random.new(seed)
   sample = samples.scrambled(Int(last) + 1, pairs, seed)
@@ -143,7 +133,7 @@ test "a second partner is refused, wherever it's listed" (seed: u64, size: u8, p
   other = rng.choice(others) else panic("there's a third letter")
   var lines = samples.to_input(sample).lines().map(line => "{line}")
   lines.insert(rng.between(1, lines.size), "{each(left, right) + 1} {other + 1}")
-  expect refusal_of(lines.join("\n")).contains("is already paired with")
+  expect reading_of(lines.join("\n")).contains("is already paired with")
 }
 
 test "the line after the letters may be their marks" {
@@ -157,23 +147,23 @@ test "a line of marks that are all letters is more of the strand, as it always w
 
 test "listed pairs may follow the marks, under the same rules" {
   expect pairs_in("GGGAAACCC\n((.....))\n(3, 7) 9-1\n") == [(1, 9), (2, 8), (3, 7)]
-  expect refusal_of("GGGAAACCC\n((.....))\n3 8") == "3: position 8 is already paired with 2"
+  expect reading_of("GGGAAACCC\n((.....))\n3 8") == "3: position 8 is already paired with 2"
 }
 
 test "there's one line of marks, and the letters end there" {
-  expect refusal_of("GAC\n(.)\n{each("(.)", "GAC")}")
+  expect reading_of("GAC\n(.)\n{each("(.)", "GAC")}")
     == "3: expected pairs of positions, such as 1 9 or 1-9"
-  expect refusal_of("GAC\n(.)\n> late") == "3: there can be one title, before the letters"
-  expect refusal_of("GAC\n(.\n)") == "2: expected 3 marks, one for each letter, but found 2"
-  expect refusal_of("(.)\nGAC") == "1: expected the strand's letters"
+  expect reading_of("GAC\n(.)\n> late") == "3: there can be one title, before the letters"
+  expect reading_of("GAC\n(.\n)") == "2: expected 3 marks, one for each letter, but found 2"
+  expect reading_of("(.)\nGAC") == "1: expected the strand's letters"
 }
 
 test "marks that begin with > aren't a title" {
-  expect refusal_of("GAC\n>.<") == "2: \">\" at position 1 has no partner"
+  expect reading_of("GAC\n>.<") == "2: \">\" at position 1 has no partner"
 }
 
 test "a stray letter is reported ahead of a mistake in the marks" {
-  expect refusal_of("GXC\n(..").starts_with("1: \"X\" isn't one of")
+  expect reading_of("GXC\n(..").starts_with("1: \"X\" isn't one of")
 }
 
 test "listed pairs count from the start" (seed: u64, last: u8, pair_count: u8, start: Start) {
@@ -183,12 +173,12 @@ test "listed pairs count from the start" (seed: u64, last: u8, pair_count: u8, s
 
 test "the messages about listed pairs count from the start" {
   for outside in ["0", "1396", "1400", "99999999999999999999"] {
-    expect refusal_of("GAC\n1397 {outside}", 1397)
+    expect reading_of("GAC\n1397 {outside}", start: 1397)
       == "2: position {outside} isn't between 1397 and 1399"
   }
 
-  expect refusal_of("GAC\n1398 1398", 1397) == "2: position 1398 can't pair with itself"
-  expect refusal_of("GAC\n1397 1399\n1397 1398", 1397)
+  expect reading_of("GAC\n1398 1398", start: 1397) == "2: position 1398 can't pair with itself"
+  expect reading_of("GAC\n1397 1399\n1397 1398", start: 1397)
     == "3: position 1397 is already paired with 1399"
 }
 
@@ -205,7 +195,7 @@ test "marks, rows and the messages about them count from 1, whatever the start" 
     ("1 G 1", "1: position 1 can't pair with itself"),
     ("2\n1 G 0 2 2 1\n2 C 1 0 0 2", "2: position 1 names 2, but 2 names 0"),
   ] {
-    expect refusal_of(text, start) == refusal
+    expect reading_of(text, start: start) == refusal
   }
 }
 
@@ -225,13 +215,13 @@ test "marks with an energy that isn't in round brackets get advice that works" (
 
   number = each("{hundredths}", (F64(hundredths) / 100.0).to_fixed(2))
   line = "> A title\n{sample.letters}\n{marks}{each("", " ", "\t")}"
-  expect refusal_of("{line}{each(number, "[{number}]", "[ {number} ] # folded")}\n1 2")
+  expect reading_of("{line}{each(number, "[{number}]", "[ {number} ] # folded")}\n1 2")
     == "3: {energy_advice}"
   expect parse_one("{line}({number})").strand == sample
 }
 
 test "the advice on energies is given whatever the marks begin with, and whether or not they match" {
-  expect refusal_of("GG\nACC\n{each("A(.)a", ">...<", "(((((", "....[")} +0.5")
+  expect reading_of("GG\nACC\n{each("A(.)a", ">...<", "(((((", "....[")} +0.5")
     == "3: {energy_advice}"
 }
 
@@ -248,9 +238,9 @@ test "a line that isn't a mark for each letter and then a number gets no advice 
     "(é.) -1.20",
     "-1.20",
   )
-  expect refusal_of("GGACC\n{line}") == "2: expected pairs of positions, such as 1 9 or 1-9"
-  expect refusal_of("GGCC\nAAaa -1.20")
+  expect reading_of("GGACC\n{line}") == "2: expected pairs of positions, such as 1 9 or 1-9"
+  expect reading_of("GGCC\nAAaa -1.20")
     == "2: expected only letters. Pairs go on lines of their own"
-  expect refusal_of("GAC\n{each("(.)", "1 3")}\n(.) -1.20")
+  expect reading_of("GAC\n{each("(.)", "1 3")}\n(.) -1.20")
     == "3: expected pairs of positions, such as 1 9 or 1-9"
 }

@@ -1,16 +1,5 @@
 // These tests go through `input.parse`, so that they also show which form a text is taken for.
-
-// Each structure's title, letters and pairs, or the mistake and its line.
-fn reading_of(text: Str, any_letters: Bool = false) -> Text {
-  structures = input.parse(text, any_letters) catch e { return "{e.line}: {e.message}" }
-  structures.map(parsed => summary(parsed)).join("; ")
-}
-
-fn summary(parsed: Input) -> Text {
-  title = if parsed.title is some(name) { ">{name}> " } else { "" }
-  pairs = parsed.strand.pairs().map(pair => " {pair.left + 1}-{pair.right + 1}")
-  "{title}{parsed.strand.letters}{pairs.join("")}"
-}
+import ./readings { reading_of }
 
 const bad_bpseq_row = "expected a BPSEQ row: position, letter, and partner or 0"
 
