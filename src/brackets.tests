@@ -1,4 +1,5 @@
 import ./samples
+import ./slow_nesting { earliest_by_trying_all }
 
 test marks_in {
   "((. .))\t[]"     => "((..))[]"
@@ -68,17 +69,6 @@ test "every short line of three kinds is read as the model reads it" {
   }
 }
 
-fn crosses(a: Pair, b: Pair) -> Bool { (a.left < b.left < a.right) != (a.left < b.right < a.right) }
-
-// Tries the first pair both in and out of the set, and keeps it unless the set is larger without
-// it.
-fn largest_by_trying_all(pairs: [Pair]) -> List<Pair> {
-  first = pairs.first() else return []
-  kept = [first] + largest_by_trying_all(pairs[1..].filter(other => not crosses(first, other)))
-  dropped = largest_by_trying_all(pairs[1..])
-  if dropped.size > kept.size { dropped } else { kept }
-}
-
 test "each kind takes a largest nested set of the pairs that are left" (
   seed: u64,
   loose: u8,
@@ -88,7 +78,7 @@ test "each kind takes a largest nested set of the pairs that are left" (
   sample = samples.scrambled(2 * count + Int(loose) % 8, count, seed)
   var expected = List<u8>.filled(sample.size(), '.'), remaining = sample.pairs()
   for kind in "() [] \{} <> Aa Bb Cc Dd Ee Ff Gg Hh".words() {
-    taken = largest_by_trying_all(remaining)
+    taken = earliest_by_trying_all(remaining)
     for pair in taken {
       (expected[pair.left], expected[pair.right]) = (kind[0], kind[1])
     }
