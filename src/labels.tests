@@ -3,6 +3,7 @@ import ./audit
 import ./drawing { Drawing }
 import ./samples
 import ./showing
+import ./sketches { coil_around, layout_of }
 import ./strand { Pair, Strand }
 import ./svg
 import ./viewer
@@ -45,19 +46,12 @@ const no_pairs = Split { nested: [], interlocked: [] }
 // Lays the strand along a line, and winds its backbone around the letters whose numbers are
 // `blocked`.
 fn numbers_along_line(size: Size, blocked: [Size], start: Start = 1) -> List<Text> {
-  letters = List.filled_by(size, at => vec2(10.0 * F64(at), 0.0))
-  var backbone = List<layout.Point>()
-  for letter, at in letters {
-    backbone.push(layout.Point { at, letter, is_letter: true })
-    if not blocked.has(start + letter) { continue }
-    for turn in 0..=24 {
-      around = at + layout.direction(pi * F64(turn) / 12.0) * 0.6
-      backbone.push(layout.Point { at: around, letter, is_letter: false })
-    }
-  }
+  letters = List.filled_by(size, at => (10.0 * F64(at), 0.0))
+  bends = List<List<Vec>>.filled_by(size, at => {
+    if blocked.has(start + at) { coil_around(letters[at].0, 0.0) } else { [] }
+  })
 
-  place(Layout { backbone, letters, frames: [], circles: [] }, no_pairs, [], start)[2..]
-    .map(label => label.text)
+  place(layout_of(letters, bends), no_pairs, [], start)[2..].map(label => label.text)
 }
 
 test "a number with no room moves to the nearest letter that has some, at most three along" {
@@ -189,24 +183,13 @@ test "labels give way to the arcs that they would hide, and to no others" (
 
 // The backbone is wound around the first letter, and an arc runs past where 5′ would go.
 test "an end's mark that has no room goes farther out, and doesn't hide an arc" {
-  letters: List<Vec> = [vec2(0.0, 0.0), vec2(-1.0, -0.8), vec2(-1.0, 0.8)]
-  var backbone =
-    [0.0, 1.0].map(x => layout.Point { at: vec2(x, 0.0), letter: 0, is_letter: x == 0.0 })
-  for turn in 0..=24 {
-    around = layout.direction(pi * F64(turn) / 12.0) * 0.6
-    backbone.push(layout.Point { at: around, letter: 0, is_letter: false })
-  }
-
-  for letter in 1..3 {
-    backbone.push(layout.Point { at: letters[letter], letter, is_letter: true })
-  }
-
-  placed = Layout { backbone, letters, frames: [], circles: [] }
+  bends = [vec2(1.0, 0.0)] + coil_around(0.0, 0.0)
+  placed = layout_of([(0.0, 0.0), (-1.0, -0.8), (-1.0, 0.8)], [bends])
   arc = Arc {
     pair: Pair { left: 1, right: 2 },
-    from: letters[1],
+    from: placed.letters[1],
     control: vec2(-1.0, 0.0),
-    to: letters[2],
+    to: placed.letters[2],
   }
 
   expect distance_to_box(place(placed, no_pairs, [], 1)[0], arc.control) == 0.0
@@ -228,17 +211,6 @@ test "in any tangle, both ends are marked inside the frame, and no label covers 
   audit.check_labels_cover_nothing(picture)
 }
 
-// The backbone runs straight from each letter to the next.
-fn layout_of(letters: [Vec]) -> Layout {
-  backbone = List.filled_by(letters.size, letter => layout.Point {
-    at: letters[letter],
-    letter,
-    is_letter: true,
-  })
-
-  Layout { backbone, letters, frames: [], circles: [] }
-}
-
 // Both ends are in the middle of the heap, and may be in just the same place.
 test "marks get out of a heap of letters, and cover neither those nor each other" (
   size: u8,
@@ -247,9 +219,10 @@ test "marks get out of a heap of letters, and cover neither those nor each other
 ) {
   var rng = random.new(seed)
   side = 0.5 * F64(size).sqrt()
-  heap = List.filled_by(size, _ => vec2(rng.float() - 0.5, rng.float() - 0.5) * side)
-  letters = [vec2(0.0, 0.0)] + heap + [vec2(F64(apart % 8) / 10.0, 0.0)]
-  [first, second, ..] = place(layout_of(letters), no_pairs, [], 1) else panic("a mark is missing")
+  heap = List.filled_by(size, _ => ((rng.float() - 0.5) * side, (rng.float() - 0.5) * side))
+  placed = layout_of([(0.0, 0.0)] + heap + [(F64(apart % 8) / 10.0, 0.0)])
+  letters = placed.letters
+  [first, second, ..] = place(placed, no_pairs, [], 1) else panic("a mark is missing")
   for (mark, end) in [(first, letters[0]), (second, letters[letters.size - 1])] {
     expect letters.all(at => distance_to_box(mark, at) >= letter_radius)
     expect (mark.tick.0 - end).length().is_near(letter_radius, 1e-6)
@@ -262,15 +235,8 @@ test "marks get out of a heap of letters, and cover neither those nor each other
 
 // Only the backbone is in the way, and the ends are too close for both marks to be beside them.
 test "a mark that has no room stays beside its end, unless it would cover the other mark" {
-  var placed = layout_of([vec2(0.0, 0.0), vec2(0.0, 0.1)])
-  bends = List.filled_by(25, turn => layout.direction(pi * F64(turn) / 12.0) * 0.6)
-  coil = ([vec2(0.6, 0.0)] + bends + [vec2(0.6, 0.1)]).map(at => layout.Point {
-    at,
-    letter: 0,
-    is_letter: false,
-  })
-
-  placed.backbone = [placed.backbone[0]] + coil + [placed.backbone[1]]
+  bends = [vec2(0.6, 0.0)] + coil_around(0.0, 0.0) + [vec2(0.6, 0.1)]
+  placed = layout_of([(0.0, 0.0), (0.0, 0.1)], [bends])
   [first, second, ..] = place(placed, no_pairs, [], 1) else panic("a mark is missing")
   expect (first.tick.1 - first.tick.0).length().is_near(tick_lengths[0], 1e-6)
   expect first.center.x < 0.0 and first.center.y == 0.0

@@ -1,14 +1,11 @@
-import vectors { vec2 }
 import ./nesting
 import ./samples
 import ./shape
+import ./sketches
 import ./structure
 
 fn overlaps_along(places: [(F64, F64)], nested: [Pair] = [], arcs: [Pair] = []) -> List<Text> {
-  letters = places.map(((x, y)) => vec2(x, y))
-  backbone =
-    List.filled_by(letters.size, letter => Point { at: letters[letter], letter, is_letter: true })
-  find(Layout { backbone, letters, frames: [], circles: [] }, nested, arcs).map(o => o.positions(1))
+  find(sketches.layout_of(places), nested, arcs).map(overlap => overlap.positions(1))
 }
 
 test "a strand that only comes close has no overlap" {
