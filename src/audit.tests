@@ -153,7 +153,7 @@ fn check_overlaps(picture: Picture, stderr: Str, contacts: [touching.Contact], s
   // The picture marks the same letters, and lists the same places until it runs out of rows.
   expect picture.halos.map(halo => halo.center) == reported.map(at => picture.letters[at].at)
   whole = reports.map(report => "Overlap remains at {report}").join(" ")
-  caption = picture.caption.map(row => row.text)
+  caption = picture.caption_rows()
   rows = caption[caption.find_where(row => row.starts_with("Overlap")) else caption.size..]
   if rows.size <= 12 {
     expect rows.join(" ") == whole

@@ -5,26 +5,27 @@ import ./layout
 import ./nesting
 import ./samples
 import ./strand { Pair }
-import ./viewer { attribute, between, elements }
+import ./viewer { Line, Picture, between, elements, view }
 
-fn letter_places(text: Str) -> List<Text> {
-  elements(text, "letter ").map(element => between(element, "translate(", ")"))
+fn joins_of(picture: Picture, pairs: [Pair]) -> List<Line> {
+  pairs.map(pair => Line {
+    from: picture.letters[pair.left].at,
+    to: picture.letters[pair.right].at,
+  })
 }
 
-fn ends_of(places: [Text], pairs: [Pair]) -> List<Text> {
-  pairs.map(pair => "{places[pair.left]} {places[pair.right]}")
+fn sorted(lines: [Line]) -> List<Line> {
+  lines.sorted_by(line => (line.from.x, line.from.y, line.to.x, line.to.y))
 }
 
 test "each letter is written once, in order, on the backbone" (seed: u64, last: u8, pairs: u8) {
   sample = samples.scrambled(Int(last) + 1, pairs, seed)
-  text = render(drawing.draw(sample))
-  names = elements(text, "letter ").map(element => between(element, "4.6\">", "<"))
-  expect names.join("") == sample.letters
+  picture = view(render(drawing.draw(sample)))
+  expect picture.letters.map(letter => letter.name).join("") == sample.letters
 
   var passed = 0
-  places = letter_places(text)
-  for point in attribute(elements(text, "backbone")[0], "points").words() {
-    if places.get(passed) == point { passed += 1 }
+  for point in picture.backbone {
+    if picture.letters.get(passed)?.at == point { passed += 1 }
   }
 
   expect passed == sample.size()
@@ -32,32 +33,17 @@ test "each letter is written once, in order, on the backbone" (seed: u64, last: 
 
 test "the nested pairs are rungs, and all the others are arcs" (seed: u64, last: u8, pairs: u8) {
   sample = samples.scrambled(Int(last) + 1, pairs, seed)
-  text = render(drawing.draw(sample))
-  places = letter_places(text)
-  drawn = elements(text, "rung").map(rung => {
-    from = "{attribute(rung, "x1")},{attribute(rung, "y1")}"
-    "{from} {attribute(rung, "x2")},{attribute(rung, "y2")}"
-  })
-
-  bowed = elements(text, "arc").map(path => {
-    curve = attribute(path, "d")
-    ["M", from, "Q", _, to] = curve.words().list() else panic("{curve} isn't one curve")
-    "{from} {to}"
-  })
-
-  expect drawn == ends_of(places, nesting.split(sample).nested)
-  expect (drawn + bowed).sorted() == ends_of(places, sample.pairs()).sorted()
-}
-
-fn caption_of(text: Str) -> List<Text> {
-  elements(text, "caption").map(element => between(element, "\">", "<"))
+  picture = view(render(drawing.draw(sample)))
+  bows = picture.arcs.map(arc => Line { from: arc.from, to: arc.to })
+  expect picture.rungs == joins_of(picture, nesting.split(sample).nested)
+  expect sorted(picture.rungs + bows) == sorted(joins_of(picture, sample.pairs()))
 }
 
 test "the caption counts the stems and each kind of loop" {
   text = render(drawing.draw(samples.from_brackets("((.((.((....))..((....)).))))")))
-  expect caption_of(text)
+  expect view(text).caption_rows()
     == ["29 letters, with 8 nested pairs in 4 stems", "2 hairpins", "1 bulge", "1 branching loop"]
-  expect elements(text, "hairpin").size == 2 and elements(text, "overlap").is_empty()
+  expect elements(text, "hairpin").size == 2 and view(text).halos.is_empty()
 }
 
 test "a title can't add markup" {
@@ -66,74 +52,72 @@ test "a title can't add markup" {
 }
 
 test "every overlap is listed, and its letters are marked" {
-  picture = drawing.draw(samples.from_brackets(samples.curl))
-  text = render(picture)
-  places = letter_places(text)
-  marked = elements(text, "overlap").map(halo => "{attribute(halo, "cx")},{attribute(halo, "cy")}")
-  expect not picture.overlaps.is_empty()
-  for overlap in picture.overlaps {
-    expect caption_of(text).join(" ").contains("Overlap remains at {overlap.positions(1)}")
+  drawn = drawing.draw(samples.from_brackets(samples.curl))
+  picture = view(render(drawn))
+  halos = picture.halos.map(halo => halo.center)
+  expect not drawn.overlaps.is_empty()
+  for overlap in drawn.overlaps {
+    expect picture.caption_rows().join(" ").contains("Overlap remains at {overlap.positions(1)}")
     for run in overlap.runs {
-      expect marked.has(places[run.first]) and marked.has(places[run.last])
+      expect halos.has(picture.letters[run.first].at) and halos.has(picture.letters[run.last].at)
     }
   }
 }
 
 test "the caption names the interlocked pairs" {
-  text = render(drawing.draw(samples.from_brackets("(((.[[.))).]]")))
-  expect caption_of(text).has("2 interlocked pairs: 5–13, 6–12")
+  few = view(render(drawing.draw(samples.from_brackets("(((.[[.))).]]"))))
+  expect few.caption_rows().has("2 interlocked pairs: 5–13, 6–12")
 
-  many = "(".repeat(43) + "[".repeat(42) + ")".repeat(43) + "]".repeat(42)
-  long_text = render(drawing.draw(samples.from_brackets(many)))
-  expect caption_of(long_text).join(" ").ends_with("83–131 and 2 more")
-  expect elements(long_text, "arc").size == 42
+  brackets = "(".repeat(43) + "[".repeat(42) + ")".repeat(43) + "]".repeat(42)
+  many = view(render(drawing.draw(samples.from_brackets(brackets))))
+  expect many.caption_rows().join(" ").ends_with("83–131 and 2 more")
+  expect many.arcs.size == 42
 }
 
 test "the strand is numbered" {
-  text = render(drawing.draw(samples.from_brackets("((((....))))")))
-  expect elements(text, "number").map(label => between(label, "\">", "<"))
-    == ["5′", "3′", "1", "10", "12"]
+  picture = view(render(drawing.draw(samples.from_brackets("((((....))))"))))
+  expect picture.numbers.map(label => label.text) == ["5′", "3′", "1", "10", "12"]
 }
 
 test "two letters in just the same place are reported, and untangling parts them" {
   sample = samples.scrambled(181, 87, 10462242091173172573)
   plain = drawing.draw(sample)
-  places = letter_places(render(plain))
-  expect places[6] == places[9]
+  tangled = view(render(plain)).letters
+  expect tangled[6].at == tangled[9].at
   for letter in [6, 9] {
     expect plain.overlaps.any(overlap => overlap.runs.any(run => run.first <= letter <= run.last))
   }
 
-  expect Set.of(letter_places(render(drawing.draw(sample, 100)))).size == 181
+  untangled = view(render(drawing.draw(sample, 100))).letters
+  expect Set.of(untangled.map(letter => "{letter.at.x},{letter.at.y}")).size == 181
 }
 
 test "the letters at an arc's ends are ringed, and each letter names its partner" {
-  marks = elements(render(drawing.draw(samples.from_brackets("(([.))]"))), "letter ")
-  tooltips = marks.map(mark => between(mark, "<title>", "<"))
-  expect tooltips[2..5] == ["A3 pairs with A7", "U4", "U5 pairs with C2"]
-  expect marks.map(mark => mark.contains("interlocked"))
-    == [false, false, true, false, false, false, true]
+  shown = view(render(drawing.draw(samples.from_brackets("(([.))]")))).letters
+  expect shown[2..5].map(letter => letter.tooltip) == ["A3 pairs with A7", "U4", "U5 pairs with C2"]
+  expect shown.map(letter => letter.has_ring) == [false, false, true, false, false, false, true]
 }
 
 test "a long list of overlaps is cut short, and all of them are still marked" {
-  picture = drawing.draw(samples.from_brackets("{samples.curl}{".".repeat(40)}".repeat(15)))
-  text = render(picture)
-  expect picture.overlaps.size == 30  // Each curl also crosses the exterior loop.
-  expect caption_of(text).count(row => row.starts_with("Overlap remains")) == 12
-  expect caption_of(text).last() == "and more, in 30 places in all. Each letter is marked in red."
+  drawn = drawing.draw(samples.from_brackets("{samples.curl}{".".repeat(40)}".repeat(15)))
+  picture = view(render(drawn))
+  rows = picture.caption_rows()
+  expect drawn.overlaps.size == 30  // Each curl also crosses the exterior loop.
+  expect rows.count(row => row.starts_with("Overlap remains")) == 12
+  expect rows.last() == "and more, in 30 places in all. Each letter is marked in red."
 
-  runs = picture.overlaps.flat_map(overlap => overlap.runs)
-  expect elements(text, "overlap").size == runs.sum(run => run.last - run.first + 1)
+  runs = drawn.overlaps.flat_map(overlap => overlap.runs)
+  expect picture.halos.size == runs.sum(run => run.last - run.first + 1)
 }
 
 test "a title is inside the frame, however long its words are" (words: List<u8>) {
   title = words.map(size => "n".repeat(size)).join(" ")
-  audit.check_frame(viewer.view(render(drawing.draw(samples.from_brackets("(..)")), title)))
+  audit.check_frame(view(render(drawing.draw(samples.from_brackets("(..)")), title)))
 }
 
 // Helvetica's bold G is 0.778 em wide, and its A and C are 0.722.
 test "a title in capitals is inside the frame" {
-  picture = viewer.view(render(drawing.draw(samples.from_brackets("(..)")), "GAC".repeat(18)))
+  picture = view(render(drawing.draw(samples.from_brackets("(..)")), "GAC".repeat(18)))
   row = picture.title[0]
   expect row.start.x + 18.0 * (0.778 + 0.722 + 0.722) * row.font_size < picture.frame.to.x
 }
@@ -178,7 +162,7 @@ fn ems_of(glyph: Char) -> F64 {
 }
 
 fn check_title_fits(title: Str) {
-  picture = viewer.view(render(drawing.draw(samples.from_brackets("(..)")), title))
+  picture = view(render(drawing.draw(samples.from_brackets("(..)")), title))
   expect picture.title.flat_map(row => row.text.words().list()) == title.words().list()
   for row in picture.title {
     width = row.font_size * row.text.char_list().sum(glyph => ems_of(glyph))
@@ -202,5 +186,5 @@ test "a very long arc is inside the frame, whichever way it runs" {
   along = layout.direction(tau * F64(each(0..24)) / 24.0) * 40_000.0
   arc.to = arc.from + along
   arc.control = arc.from + along * 0.5 + along.perpendicular() * 0.55
-  audit.check_frame(viewer.view(render(picture)))
+  audit.check_frame(view(render(picture)))
 }

@@ -4,8 +4,8 @@ import vectors { Vec2, vec2 }
 // A place in the picture, in pixels.
 pub type Spot = Vec2<F64>
 
-// The radius takes in the letter's outline.
-pub data Letter { name: Text, at: Spot, radius: F64, tooltip: Text }
+// The radius takes in the letter's outline, or the ring that it has in place of one.
+pub data Letter { name: Text, at: Spot, radius: F64, has_ring: Bool, tooltip: Text }
 
 pub data Line { from: Spot, to: Spot }
 pub data Disc { center: Spot, radius: F64 }
@@ -47,7 +47,8 @@ pub fn view(text: Str) -> Picture {
       name: between(between(element, "<text", "/text>"), ">", "<"),
       at: spot(between(element, "translate(", ")")),
       radius: number(attribute(element, "r"))
-        + if element.contains(" interlocked") { ring / 2.0 } else { outline / 2.0 },
+        + if has_ring(element) { ring / 2.0 } else { outline / 2.0 },
+      has_ring: has_ring(element),
       tooltip: between(element, "<title>", "<"),
     }),
     backbone: attribute(backbone, "points").words().map(point => spot(point)),
@@ -75,6 +76,8 @@ pub fn Curve.spot_at(self, t: F64) -> Spot {
   @from * (1.0 - t).powi(2) + @control * (2.0 * t * (1.0 - t)) + @to * t.powi(2)
 }
 
+pub fn Picture.caption_rows(self) -> List<Text> { @caption.map(row => row.text) }
+
 // The width and height of a label's type, in Helvetica.
 fn ems_of(label: Str) -> Spot {
   vec2(label.char_list().sum(glyph => if glyph == '′' { 0.188 } else { 0.556 }), 0.74)
@@ -93,7 +96,9 @@ pub fn elements(text: Str, class: Str) -> List<Str> {
   text.lines().filter(element => element.contains(" class=\"{class}"))
 }
 
-pub fn attribute(element: Str, name: Str) -> Text { between(element, " {name}=\"", "\"") }
+fn attribute(element: Str, name: Str) -> Text { between(element, " {name}=\"", "\"") }
+
+fn has_ring(letter: Str) -> Bool { letter.contains(" interlocked") }
 
 fn number(text: Str) -> F64 { text.to_float() else panic("{text} isn't a number") }
 

@@ -24,7 +24,7 @@ test "the picture of a piece is numbered from --start, and its counts don't chan
       == ["5′", "3′", "1397", "1400", "1410", "1420", "1421"]
     expect picture.letters[0].tooltip == "G1397 pairs with C1407"
     expect picture.letters[3].tooltip == "A1400"
-    expect picture.caption.map(row => row.text) == [
+    expect picture.caption_rows() == [
       "25 letters, with 5 nested pairs in 2 stems",
       "2 hairpins",
       "2 interlocked pairs: 1402–1411, 1403–1410",
