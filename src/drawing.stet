@@ -1,7 +1,7 @@
 // Decides everything that the picture shows, and where.
 import ./arcs { Arc }
 import ./cover
-import ./labels { Label }
+import ./labels { Labels }
 import ./layout { Layout }
 import ./nesting { Split }
 import ./overlaps { Overlap }
@@ -18,7 +18,7 @@ pub data Drawing {
   loops: List<Loop>,
   layout: Layout,
   overlaps: List<Overlap>,
-  labels: List<Label>,
+  labels: Labels,
 }
 
 data Attempt { layout: Layout, overlaps: List<Overlap> }
@@ -64,9 +64,9 @@ pub fn draw(strand: Strand, max_growth: Growth? = none, start: Start = 1) -> Dra
   claim result.overlaps
     == overlaps.find(result.layout, result.rungs, result.arcs.map(arc => arc.pair))
 
-  claim result.labels.size >= 2
-  claim every label in result.labels[2..] { label.is_true_number(strand.size(), start) }
-  claim labels.are_in_order(result.labels[2..])
+  claim result.labels.five_prime.text == "5′" and result.labels.three_prime.text == "3′"
+  claim every label in result.labels.numbers { label.is_true_number(strand.size(), start) }
+  claim labels.are_in_order(result.labels.numbers)
 
   split = nesting.split(strand)
   loops = structure.find_loops(strand.size(), split.nested)

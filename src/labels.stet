@@ -9,8 +9,10 @@ import ./layout { Layout, Vec, letter_radius }
 import ./nesting { Split }
 import ./strand { Start }
 
-// A tick runs from the letter's edge to the text, which fills a box around `center`.
-pub data Label { text: Text, letter: Size, tick: (Vec, Vec), center: Vec, half_size: Vec }
+// The tick runs from the letter's edge to the text, which fills the patch.
+pub data Label { text: Text, letter: Size, tick: (Vec, Vec), patch: Patch }
+
+pub data Labels { five_prime: Label, three_prime: Label, numbers: List<Label> }
 
 const interval = 10
 
@@ -46,43 +48,56 @@ pub spec fn are_in_order(numbers: [Label]) -> Bool {
   every next in 1..numbers.size { numbers[next - 1].letter < numbers[next].letter }
 }
 
-// The labels of the two ends come first, and then the numbers. They leave enough to see of each arc
-// that's `in_sight`.
-pub fn place(placed: Layout, split: Split, in_sight: [Arc], start: Start) -> List<Label> {
-  claim result.size >= 2
-  claim result[0].text == "5′" and result[0].letter == 0
-  claim result[1].text == "3′" and result[1].letter == placed.letters.size - 1
-  claim every label in result[2..] { label.is_true_number(placed.letters.size, start) }
-  claim are_in_order(result[2..])
+// Places 5′, then 3′, and then the numbers in order, each in the room that those before it leave.
+// They leave enough to see of each arc that's `in_sight`.
+pub fn place(placed: Layout, split: Split, in_sight: [Arc], start: Start) -> Labels {
+  claim result.five_prime.text == "5′" and result.five_prime.letter == 0
+  claim result.three_prime.text == "3′" and result.three_prime.letter == placed.letters.size - 1
+  claim every label in result.numbers { label.is_true_number(placed.letters.size, start) }
+  claim are_in_order(result.numbers)
 
-  var obstacles = obstacles_of(placed, split, in_sight), labels = List<Label>()
+  var obstacles = obstacles_of(placed, split, in_sight)
   forward = directions_of_travel(placed)
   last = placed.letters.size - 1
-  for (text, letter, away) in [("5′", 0, -forward[0]), ("3′", last, forward[last])] {
-    label = obstacles.mark_end(text, letter, placed.letters[letter], away, labels)
-    obstacles.add_label(label)
-    labels.push(label)
-  }
+  five_prime = obstacles.mark_end("5′", 0, placed.letters[0], -forward[0], [])
+  obstacles.add_label(five_prime)
+  three_prime = obstacles.mark_end("3′", last, placed.letters[last], forward[last], [five_prime])
+  obstacles.add_label(three_prime)
+  numbers = place_numbers(edit obstacles, placed.letters, forward, start)
+  Labels { five_prime, three_prime, numbers }
+}
 
-  for target in numbered_letters(placed.letters.size, start) {
-    first_free = if labels[2..].last() is some(previous) { previous.letter + 1 } else { 0 }
+pub fn Labels.all(self) -> List<Label> { [@five_prime, @three_prime] + @numbers }
+
+fn place_numbers(
+  edit obstacles: Obstacles,
+  letters: [Vec],
+  forward: [Vec],
+  start: Start,
+) -> List<Label> {
+  claim every label in result { label.is_true_number(letters.size, start) }
+  claim are_in_order(result)
+
+  var numbers = List<Label>()
+  for target in numbered_letters(letters.size, start) {
+    first_free = if numbers.last() is some(previous) { previous.letter + 1 } else { 0 }
     if first_free == target + 1 { continue }  // The number before has moved to this letter.
 
     for shift in shifts {
       letter = target + shift
-      if not (first_free <= letter <= last) { continue }
+      if not (first_free <= letter < letters.size) { continue }
 
       // The strand runs clockwise, so its outside is on its left.
       outside = -forward[letter].perpendicular()
-      label = obstacles.find_room("{start + letter}", letter, placed.letters[letter], outside)
-        else continue
+      label =
+        obstacles.find_room("{start + letter}", letter, letters[letter], outside) else continue
       obstacles.add_label(label)
-      labels.push(label)
+      numbers.push(label)
       break
     }
   }
 
-  labels
+  numbers
 }
 
 // The first letter, each whose number is a multiple of ten, and the last.
@@ -110,14 +125,12 @@ fn label_toward(text: Str, letter: Size, at: Vec, direction: Vec, tick_length: F
   tip = at + direction * (letter_radius + tick_length)
   to_edge = min(half_size.x / direction.x.abs(), half_size.y / direction.y.abs())
   tick = (at + direction * letter_radius, tip)
-  Label { text, letter, tick, center: tip + direction * to_edge, half_size }
+  Label { text, letter, tick, patch: Patch { center: tip + direction * to_edge, half_size } }
 }
 
-fn Label.patch(self) -> Patch { Patch { center: @center, half_size: @half_size } }
-
 fn Label.text_discs(self) -> List<(Vec, F64)> {
-  reach = vec2(max(@half_size.x - 0.15, 0.0), 0.0)
-  List.filled_by(5, i => (@center + reach * (F64(i) / 2.0 - 1.0), 0.3))
+  reach = vec2(max(@patch.half_size.x - 0.15, 0.0), 0.0)
+  List.filled_by(5, i => (@patch.center + reach * (F64(i) / 2.0 - 1.0), 0.3))
 }
 
 fn Label.tick_discs(self) -> List<(Vec, F64)> {
@@ -159,7 +172,7 @@ fn Obstacles.add_line(edit self, from: Vec, to: Vec) {
 
 fn Obstacles.add_label(edit self, label: Label) {
   for (at, radius) in label.text_discs() + label.tick_discs() { @add(at, max(radius, 0.14)) }
-  @arcs.add(label.patch())
+  @arcs.add(label.patch)
 }
 
 fn Obstacles.has_room(self, at: Vec, radius: F64) -> Bool {
@@ -168,7 +181,7 @@ fn Obstacles.has_room(self, at: Vec, radius: F64) -> Bool {
 
 // Whether these discs of the label touch nothing, and it hides no arc.
 fn Obstacles.fits(self, label: Label, discs: [(Vec, F64)]) -> Bool {
-  discs.all(((center, radius)) => @has_room(center, radius)) and @arcs.allows(label.patch())
+  discs.all(((center, radius)) => @has_room(center, radius)) and @arcs.allows(label.patch)
 }
 
 // Prefers a short tick, and then a direction that's near `preferred`.
@@ -197,9 +210,9 @@ fn Obstacles.mark_end(
   if @find_room(text, letter, at, away) is some(label) { return label }
 
   squeezed = label_toward(text, letter, at, away, tick_lengths[0])
-  patch = squeezed.patch()
+  patch = squeezed.patch
   if not patch.touches_any(@letters)
-      and not earlier.any(mark => patch.overlaps(mark.patch()))
+      and not earlier.any(mark => patch.overlaps(mark.patch))
       and @arcs.allows(patch) {
     return squeezed
   }
@@ -209,7 +222,7 @@ fn Obstacles.mark_end(
     for direction in directions_from(away) {
       label = label_toward(text, letter, at, direction, tick_length)
       if @fits(label, label.text_discs())
-          and not earlier.any(mark => mark.patch().touches_any(label.tick_discs())) {
+          and not earlier.any(mark => mark.patch.touches_any(label.tick_discs())) {
         return label
       }
     }

@@ -9,7 +9,7 @@ import ./svg
 import ./viewer
 
 fn texts_for(brackets: Str) -> List<Text> {
-  drawing.draw(samples.from_brackets(brackets)).labels.map(label => label.text)
+  drawing.draw(samples.from_brackets(brackets)).labels.all().map(label => label.text)
 }
 
 expect texts_for(".") == ["5′", "3′", "1"]
@@ -17,7 +17,7 @@ expect texts_for("(((....)))") == ["5′", "3′", "1", "10"]
 expect texts_for("..((((((.......))))))..") == ["5′", "3′", "1", "10", "20", "23"]
 
 fn distance_to_box(label: Label, at: Vec) -> F64 {
-  ((at - label.center).abs() - label.half_size).max(vec2(0.0, 0.0)).length()
+  ((at - label.patch.center).abs() - label.patch.half_size).max(vec2(0.0, 0.0)).length()
 }
 
 test "each number is right, covers no letter or label, and is near the one before" (
@@ -29,11 +29,12 @@ test "each number is right, covers no letter or label, and is near the one befor
   picture = drawing.draw(samples.branched(3 * Int(size), seed), 100, start)
   letters = picture.layout.letters
   var previous = -1
-  for label in picture.labels[2..] {
+  for label in picture.labels.numbers {
     expect label.text == "{start + label.letter}"
     expect (label.tick.0 - letters[label.letter]).length().is_near(letter_radius, 1e-6)
     expect letters.all(at => distance_to_box(label, at) > letter_radius - 0.05)
-    expect picture.labels.count(other => distance_to_box(label, other.center) < 0.2) == 1
+    expect picture.labels.all().count(other => distance_to_box(label, other.patch.center) < 0.2)
+      == 1
     expect previous < label.letter <= previous + 2 * interval
     previous = label.letter
   }
@@ -51,7 +52,7 @@ fn numbers_along_line(size: Size, blocked: [Size], start: Start = 1) -> List<Tex
     if blocked.has(start + at) { coil_around(letters[at].0, 0.0) } else { [] }
   })
 
-  place(layout_of(letters, bends), no_pairs, [], start)[2..].map(label => label.text)
+  place(layout_of(letters, bends), no_pairs, [], start).numbers.map(label => label.text)
 }
 
 test "a number with no room moves to the nearest letter that has some, at most three along" {
@@ -161,7 +162,7 @@ test "labels give way to the arcs that they would hide, and to no others" (
   var picture = with_short_arcs(samples.branched(Int(size) / 8 + 10, seed), start)
   if not picture.overlaps.is_empty() { return }
 
-  heedless = picture.labels
+  heedless = picture.labels.all()
   before = viewer.view(svg.render(picture))
   split = Split { nested: picture.rungs, interlocked: [] }
   picture.labels = place(picture.layout, split, picture.arcs, start)
@@ -169,9 +170,8 @@ test "labels give way to the arcs that they would hide, and to no others" (
   audit.check_arcs_show(after, after.numbers)
 
   // The first label that has moved came within about two pixels of hiding an arc.
-  moved = List
-      .filled_by(heedless.size, at => at)
-      .first_where(at => picture.labels.get(at) != heedless[at])
+  heedful = picture.labels.all()
+  moved = List.filled_by(heedless.size, at => at).first_where(at => heedful.get(at) != heedless[at])
     else return
   padded = before.numbers[..moved + 1].map(number => viewer.Number {
     ..number,
@@ -192,9 +192,9 @@ test "an end's mark that has no room goes farther out, and doesn't hide an arc" 
     to: placed.letters[2],
   }
 
-  expect distance_to_box(place(placed, no_pairs, [], 1)[0], arc.control) == 0.0
+  expect distance_to_box(place(placed, no_pairs, [], 1).five_prime, arc.control) == 0.0
 
-  mark = place(placed, no_pairs, [arc], 1)[0]
+  mark = place(placed, no_pairs, [arc], 1).five_prime
   expect [-0.4, -0.2, 0.0, 0.2, 0.4].all(y => distance_to_box(mark, vec2(-1.0, y)) > 0.0)
 }
 
@@ -222,14 +222,16 @@ test "marks get out of a heap of letters, and cover neither those nor each other
   heap = List.filled_by(size, _ => ((rng.float() - 0.5) * side, (rng.float() - 0.5) * side))
   placed = layout_of([(0.0, 0.0)] + heap + [(F64(apart % 8) / 10.0, 0.0)])
   letters = placed.letters
-  [first, second, ..] = place(placed, no_pairs, [], 1) else panic("a mark is missing")
-  for (mark, end) in [(first, letters[0]), (second, letters[letters.size - 1])] {
+  Labels { five_prime, three_prime, .. } = place(placed, no_pairs, [], 1)
+  for (mark, end) in [(five_prime, letters[0]), (three_prime, letters[letters.size - 1])] {
     expect letters.all(at => distance_to_box(mark, at) >= letter_radius)
     expect (mark.tick.0 - end).length().is_near(letter_radius, 1e-6)
     expect distance_to_box(mark, mark.tick.1) < 1e-6
   }
 
-  gap = (first.center - second.center).abs() - first.half_size - second.half_size
+  gap = (five_prime.patch.center - three_prime.patch.center).abs()
+    - five_prime.patch.half_size
+    - three_prime.patch.half_size
   expect max(gap.x, gap.y) >= 0.0
 }
 
@@ -237,9 +239,9 @@ test "marks get out of a heap of letters, and cover neither those nor each other
 test "a mark that has no room stays beside its end, unless it would cover the other mark" {
   bends = [vec2(0.6, 0.0)] + coil_around(0.0, 0.0) + [vec2(0.6, 0.1)]
   placed = layout_of([(0.0, 0.0), (0.0, 0.1)], [bends])
-  [first, second, ..] = place(placed, no_pairs, [], 1) else panic("a mark is missing")
-  expect (first.tick.1 - first.tick.0).length().is_near(tick_lengths[0], 1e-6)
-  expect first.center.x < 0.0 and first.center.y == 0.0
-  expect (second.tick.1 - second.tick.0).length() > tick_lengths[0] + 0.1
-  expect (second.center - first.center).length() > 0.6
+  Labels { five_prime, three_prime, .. } = place(placed, no_pairs, [], 1)
+  expect (five_prime.tick.1 - five_prime.tick.0).length().is_near(tick_lengths[0], 1e-6)
+  expect five_prime.patch.center.x < 0.0 and five_prime.patch.center.y == 0.0
+  expect (three_prime.tick.1 - three_prime.tick.0).length() > tick_lengths[0] + 0.1
+  expect (three_prime.patch.center - five_prime.patch.center).length() > 0.6
 }

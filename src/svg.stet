@@ -35,7 +35,7 @@ pub fn render(picture: Drawing, title: Str? = none) -> Text {
     + rungs(picture)
     + picture.arcs.map(arc => arc_path(arc))
     + letters(picture)
-    + picture.labels.flat_map(label => label_marks(label))
+    + picture.labels.all().flat_map(label => label_marks(label))
   document: Html = """
     <svg xmlns="http://www.w3.org/2000/svg" width="{width}" height="{height}" viewBox="{left} {low.y} {width} {height}">
     {style}<rect x="{left}" y="{low.y}" width="{width}" height="{height}" fill="white"/>
@@ -52,9 +52,9 @@ fn coordinates(at: Vec) -> Text { "{pixels(at.x)},{pixels(at.y)}" }
 fn bounds_of(picture: Drawing) -> Bounds {
   places = picture.layout.backbone.map(point => point.at)
     + picture.arcs.flat_map(arc => arc.turning_points() + [arc.from, arc.to])
-    + picture.labels.flat_map(label => [
-      label.center - label.half_size,
-      label.center + label.half_size,
+    + picture.labels.all().flat_map(label => [
+      label.patch.center - label.patch.half_size,
+      label.patch.center + label.patch.half_size,
     ])
   var low = places[0], high = low
   for at in places { (low, high) = (low.min(at), high.max(at)) }
@@ -163,7 +163,7 @@ fn arc_path(arc: Arc) -> Html {
 
 fn label_marks(label: Label) -> List<Html> {
   text: Html = """
-    <text class="number" x="{pixels(label.center.x)}" y="{pixels(label.center.y)}" dy="4">{label.text}</text>
+    <text class="number" x="{pixels(label.patch.center.x)}" y="{pixels(label.patch.center.y)}" dy="4">{label.text}</text>
 
     """
   [line("tick", label.tick.0, label.tick.1), text]
