@@ -82,10 +82,9 @@ fn Watch.note_glimpses(edit self, arc: Size) {
 
 fn Watch.arcs_near(self, label: Patch) -> List<Size> {
   var near = List<Size>()
-  _ = @nearby.find_near(label.center, index => {
+  @nearby.for_each_near(label.center, index => {
     Glimpse { arc, at } = @glimpses[index]
     if label.distance_to(at) < glimpse_spacing + max_stride { _ = near.push_unique(arc) }
-    false
   })
 
   near
@@ -137,10 +136,7 @@ fn Cover.part_shown(self, arc: Arc, new_label: Patch? = none) -> List<Vec>? {
 fn Cover.clearance(self, at: Vec, new_label: Patch?) -> F64 {
   var least = max_stride
   if new_label is some(label) { least = min(least, label.distance_to(at)) }
-  _ = @nearby_labels.find_near(at, label => {
-    least = min(least, @labels[label].distance_to(at))
-    false
-  })
+  @nearby_labels.for_each_near(at, label => { least = min(least, @labels[label].distance_to(at)) })
 
   _ = @nearby.find_near(at, letter => {
     least = min(least, (@centers[letter] - at).length() - @radii[letter])

@@ -3,6 +3,9 @@ import ./layout { Vec }
 
 pub type Grid { reach: F64, cells: Map<(Int, Int), List<Size>> }
 
+// The cells that a search looks in. The place's own comes first, since a match is likeliest there.
+const neighborhood = [(0, 0), (0, -1), (0, 1), (-1, 0), (-1, -1), (-1, 1), (1, 0), (1, -1), (1, 1)]
+
 // A search will visit every item that's within `reach`, and some that are farther.
 pub fn Grid.new(reach: F64) -> Grid { Grid { reach, cells: Map() } }
 
@@ -11,20 +14,25 @@ pub fn Grid.add(edit self, at: Vec, item: Size) {
   @cells.get_or_insert(cell, []).push(item)
 }
 
+// Stops at the first item that matches.
 pub fn Grid.find_near(self, at: Vec, matches: fn(Size) -> Bool) -> Size? {
   (column, row) = @cell_of(at)
-
-  // The place's own cell comes first, since a match is likeliest there.
-  for across in [0, -1, 1] {
-    for down in [0, -1, 1] {
-      items = @cells.get((column + across, row + down)) else continue
-      for item in items {
-        if matches(item) { return item }
-      }
+  for (across, down) in neighborhood {
+    items = @cells.get((column + across, row + down)) else continue
+    for item in items {
+      if matches(item) { return item }
     }
   }
 
   none
+}
+
+pub fn Grid.for_each_near(self, at: Vec, visit: fn(Size)) {
+  (column, row) = @cell_of(at)
+  for (across, down) in neighborhood {
+    items = @cells.get((column + across, row + down)) else continue
+    for item in items { visit(item) }
+  }
 }
 
 fn Grid.cell_of(self, at: Vec) -> (Int, Int) {
