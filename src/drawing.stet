@@ -1,6 +1,5 @@
 // Decides everything that the picture shows, and where.
 import ./arcs { Arc }
-import ./cover
 import ./labels { Labels }
 import ./layout { Layout }
 import ./nesting { Split }
@@ -9,6 +8,7 @@ import ./shape { Shape }
 import ./strand { Pair, Start, Strand }
 import ./structure { Loop }
 import ./untangle { Growth }
+import ./widening
 
 pub data Drawing {
   strand: Strand,
@@ -75,7 +75,7 @@ pub fn draw(strand: Strand, max_growth: Growth? = none, start: Start = 1) -> Dra
 
   // Arcs are only kept in sight in a picture with no overlap.
   is_clear = best.overlaps.is_empty()
-  in_sight: List<Arc> = if is_clear { cover.uncover(best.layout, routed) } else { [] }
+  in_sight: List<Arc> = if is_clear { widening.uncover(best.layout, routed) } else { [] }
   Drawing {
     strand,
     start,

@@ -1,6 +1,6 @@
 // How large things come out in the picture.
 import vectors { vec2 }
-import ./layout { Layout, Vec, letter_radius }
+import ./layout { Circle, Layout, Vec, letter_radius }
 import ./strand { Pair }
 
 pub const pixels_per_step = 24.0
@@ -14,11 +14,12 @@ const ring_radius = 1.1 / pixels_per_step  // This outlines the letters at an ar
 // Converts a length or a coordinate to what's written in the SVG. Adding 0 mends -0.
 pub fn pixels(steps: F64) -> F64 { (steps * pixels_per_step).round_to(1) + 0.0 }
 
-// Returns each letter's radius in steps, with its outline or its ring.
-pub fn letter_radii(placed: Layout, interlocked: [Pair]) -> List<F64> {
+// Returns each letter's ink, in steps. That takes in its outline or its ring.
+pub fn letter_discs(placed: Layout, interlocked: [Pair]) -> List<Circle> {
   arc_ends = Set.of(interlocked.flat_map(pair => [pair.left, pair.right]))
-  List.filled_by(placed.letters.size, letter => {
-    letter_radius + if arc_ends.has(letter) { ring_radius } else { outline_radius }
+  List.filled_by(placed.letters.size, letter => Circle {
+    center: placed.letters[letter],
+    radius: letter_radius + if arc_ends.has(letter) { ring_radius } else { outline_radius },
   })
 }
 

@@ -2,12 +2,12 @@
 import math { pi }
 import vectors { vec2 }
 import ./arcs { Arc }
-import ./cover { Watch }
 import ./grid { Grid }
 import ./ink { Patch }
 import ./layout { Layout, Vec, letter_radius }
 import ./nesting { Split }
 import ./strand { Start }
+import ./watch { Watch }
 
 // The tick runs from the letter's edge to the text, which fills the patch.
 pub data Label { text: Text, letter: Size, tick: (Vec, Vec), patch: Patch }
@@ -140,8 +140,7 @@ fn Label.tick_discs(self) -> List<(Vec, F64)> {
 }
 
 fn obstacles_of(placed: Layout, split: Split, in_sight: [Arc]) -> Obstacles {
-  radii = ink.letter_radii(placed, split.interlocked)
-  letters = List.filled_by(radii.size, letter => (placed.letters[letter], radii[letter]))
+  letters = ink.letter_discs(placed, split.interlocked).map(disc => (disc.center, disc.radius))
   var obstacles = Obstacles {
     discs: [],
     nearby: Grid.new(1.0),

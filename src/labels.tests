@@ -7,6 +7,7 @@ import ./sketches { coil_around, layout_of }
 import ./strand { Pair, Strand }
 import ./svg
 import ./viewer
+import ./widening
 
 fn texts_for(brackets: Str) -> List<Text> {
   drawing.draw(samples.from_brackets(brackets)).labels.all().map(label => label.text)
@@ -149,7 +150,7 @@ test "every arc shows in a picture with no overlap, however the strand is number
 fn with_short_arcs(sample: Strand, start: Start) -> Drawing {
   var picture = drawing.draw(sample, 100, start)
   pairs = List.filled_by(sample.size() / 2, at => Pair { left: 2 * at, right: 2 * at + 1 })
-  picture.arcs = cover.uncover(picture.layout, arcs.route(picture.layout, pairs))
+  picture.arcs = widening.uncover(picture.layout, arcs.route(picture.layout, pairs))
   picture
 }
 

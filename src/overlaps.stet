@@ -2,7 +2,7 @@
 import graph { UnionFind }
 import ./grid { Grid }
 import ./ink { backbone_radius, rung_radius }
-import ./layout { Layout, Point, Vec }
+import ./layout { Circle, Layout, Point, Vec }
 import ./strand { Pair, Start }
 
 // The letters from `first` to `last`, inclusive.
@@ -70,10 +70,9 @@ fn runs_of(is_hit: [Bool]) -> List<Run> {
 }
 
 fn marks_of(placed: Layout, nested: [Pair], interlocked: [Pair] = []) -> List<Mark> {
-  radii = ink.letter_radii(placed, interlocked)
   var marks = List<Mark>()
-  for letter, at in placed.letters {
-    marks.push(Mark { from: at, to: at, radius: radii[letter], one: letter, other: letter })
+  for letter, Circle { center, radius } in ink.letter_discs(placed, interlocked) {
+    marks.push(Mark { from: center, to: center, radius, one: letter, other: letter })
   }
 
   for next in 1..placed.backbone.size {
