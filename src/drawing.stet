@@ -8,6 +8,7 @@ import ./shape { Shape }
 import ./strand { Pair, Start, Strand }
 import ./structure { Loop }
 import ./untangle { Growth }
+import ./watch { Watch }
 import ./widening
 
 pub data Drawing {
@@ -71,20 +72,23 @@ pub fn draw(strand: Strand, max_growth: Growth? = none, start: Start = 1) -> Dra
   split = nesting.split(strand)
   loops = structure.find_loops(strand.size(), split.nested)
   best = arrange(loops, split, max_growth)
-  routed = arcs.route(best.layout, split.interlocked)
 
   // Arcs are only kept in sight in a picture with no overlap.
-  is_clear = best.overlaps.is_empty()
-  in_sight: List<Arc> = if is_clear { widening.uncover(best.layout, routed) } else { [] }
+  var bows = arcs.route(best.layout, split.interlocked), arc_watch: Watch? = none
+  if best.overlaps.is_empty() {
+    bows = widening.uncover(best.layout, bows)
+    arc_watch = Watch.new(best.layout, bows)
+  }
+
   Drawing {
     strand,
     start,
     rungs: split.nested,
-    arcs: if is_clear { in_sight } else { routed },
+    arcs: bows,
     loops,
     layout: best.layout,
     overlaps: best.overlaps,
-    labels: labels.place(best.layout, split, in_sight, start),
+    labels: labels.place(best.layout, split, arc_watch, start),
   }
 }
 

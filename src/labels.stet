@@ -1,7 +1,6 @@
 // Numbers the strand, and marks its ends, in places where the labels cover nothing.
 import math { pi }
 import vectors { vec2 }
-import ./arcs { Arc }
 import ./grid { Grid }
 import ./ink { Patch }
 import ./layout { Layout, Vec, letter_radius }
@@ -30,7 +29,7 @@ type Obstacles {
   discs: List<(Vec, F64)>,
   nearby: Grid,
   letters: List<(Vec, F64)>,  // These are the letters again, with their outlines and rings.
-  arcs: Watch,
+  arc_watch: Watch?,
 }
 
 // The label gives its own letter's number, which is at most three from the first letter's, the last
@@ -49,14 +48,14 @@ pub spec fn are_in_order(numbers: [Label]) -> Bool {
 }
 
 // Places 5′, then 3′, and then the numbers in order, each in the room that those before it leave.
-// They leave enough to see of each arc that's `in_sight`.
-pub fn place(placed: Layout, split: Split, in_sight: [Arc], start: Start) -> Labels {
+// Given a watch on the arcs, they leave enough of each to see.
+pub fn place(placed: Layout, split: Split, take arc_watch: Watch?, start: Start) -> Labels {
   claim result.five_prime.text == "5′" and result.five_prime.letter == 0
   claim result.three_prime.text == "3′" and result.three_prime.letter == placed.letters.size - 1
   claim every label in result.numbers { label.is_true_number(placed.letters.size, start) }
   claim are_in_order(result.numbers)
 
-  var obstacles = obstacles_of(placed, split, in_sight)
+  var obstacles = obstacles_of(placed, split, arc_watch)
   forward = directions_of_travel(placed)
   last = placed.letters.size - 1
   five_prime = obstacles.mark_end("5′", 0, placed.letters[0], -forward[0], [])
@@ -139,14 +138,9 @@ fn Label.tick_discs(self) -> List<(Vec, F64)> {
   List.filled_by(pieces, i => (@tick.0.mix(@tick.1, F64(i + 1) / F64(pieces)), 0.03))
 }
 
-fn obstacles_of(placed: Layout, split: Split, in_sight: [Arc]) -> Obstacles {
+fn obstacles_of(placed: Layout, split: Split, take arc_watch: Watch?) -> Obstacles {
   letters = ink.letter_discs(placed, split.interlocked).map(disc => (disc.center, disc.radius))
-  var obstacles = Obstacles {
-    discs: [],
-    nearby: Grid.new(1.0),
-    letters,
-    arcs: Watch.new(placed, in_sight),
-  }
+  var obstacles = Obstacles { discs: [], nearby: Grid.new(1.0), letters, arc_watch }
 
   for at in placed.letters { obstacles.add(at, letter_radius) }
   for next in 1..placed.backbone.size {
@@ -171,16 +165,20 @@ fn Obstacles.add_line(edit self, from: Vec, to: Vec) {
 
 fn Obstacles.add_label(edit self, label: Label) {
   for (at, radius) in label.text_discs() + label.tick_discs() { @add(at, max(radius, 0.14)) }
-  @arcs.add(label.patch)
+  if edit @arc_watch is some(arcs) { arcs.add(label.patch) }
 }
 
 fn Obstacles.has_room(self, at: Vec, radius: F64) -> Bool {
   @nearby.find_near(at, index => (@discs[index].0 - at).length() < @discs[index].1 + radius) is none
 }
 
+fn Obstacles.hides_arc(self, patch: Patch) -> Bool {
+  @arc_watch is some(arcs) and not arcs.allows(patch)
+}
+
 // Whether these discs of the label touch nothing, and it hides no arc.
 fn Obstacles.fits(self, label: Label, discs: [(Vec, F64)]) -> Bool {
-  discs.all(((center, radius)) => @has_room(center, radius)) and @arcs.allows(label.patch)
+  discs.all(((center, radius)) => @has_room(center, radius)) and not @hides_arc(label.patch)
 }
 
 // Prefers a short tick, and then a direction that's near `preferred`.
@@ -212,7 +210,7 @@ fn Obstacles.mark_end(
   patch = squeezed.patch
   if not patch.touches_any(@letters)
       and not earlier.any(mark => patch.overlaps(mark.patch))
-      and @arcs.allows(patch) {
+      and not @hides_arc(patch) {
     return squeezed
   }
 

@@ -1,4 +1,5 @@
 import random
+import ./arcs { Arc }
 import ./audit
 import ./drawing { Drawing }
 import ./samples
@@ -53,7 +54,7 @@ fn numbers_along_line(size: Size, blocked: [Size], start: Start = 1) -> List<Tex
     if blocked.has(start + at) { coil_around(letters[at].0, 0.0) } else { [] }
   })
 
-  place(layout_of(letters, bends), no_pairs, [], start).numbers.map(label => label.text)
+  place(layout_of(letters, bends), no_pairs, none, start).numbers.map(label => label.text)
 }
 
 test "a number with no room moves to the nearest letter that has some, at most three along" {
@@ -166,7 +167,7 @@ test "labels give way to the arcs that they would hide, and to no others" (
   heedless = picture.labels.all()
   before = viewer.view(svg.render(picture))
   split = Split { nested: picture.rungs, interlocked: [] }
-  picture.labels = place(picture.layout, split, picture.arcs, start)
+  picture.labels = place(picture.layout, split, Watch.new(picture.layout, picture.arcs), start)
   after = viewer.view(svg.render(picture))
   audit.check_arcs_show(after, after.numbers)
 
@@ -193,9 +194,9 @@ test "an end's mark that has no room goes farther out, and doesn't hide an arc" 
     to: placed.letters[2],
   }
 
-  expect distance_to_box(place(placed, no_pairs, [], 1).five_prime, arc.control) == 0.0
+  expect distance_to_box(place(placed, no_pairs, none, 1).five_prime, arc.control) == 0.0
 
-  mark = place(placed, no_pairs, [arc], 1).five_prime
+  mark = place(placed, no_pairs, Watch.new(placed, [arc]), 1).five_prime
   expect [-0.4, -0.2, 0.0, 0.2, 0.4].all(y => distance_to_box(mark, vec2(-1.0, y)) > 0.0)
 }
 
@@ -223,7 +224,7 @@ test "marks get out of a heap of letters, and cover neither those nor each other
   heap = List.filled_by(size, _ => ((rng.float() - 0.5) * side, (rng.float() - 0.5) * side))
   placed = layout_of([(0.0, 0.0)] + heap + [(F64(apart % 8) / 10.0, 0.0)])
   letters = placed.letters
-  Labels { five_prime, three_prime, .. } = place(placed, no_pairs, [], 1)
+  Labels { five_prime, three_prime, .. } = place(placed, no_pairs, none, 1)
   for (mark, end) in [(five_prime, letters[0]), (three_prime, letters[letters.size - 1])] {
     expect letters.all(at => distance_to_box(mark, at) >= letter_radius)
     expect (mark.tick.0 - end).length().is_near(letter_radius, 1e-6)
@@ -240,7 +241,7 @@ test "marks get out of a heap of letters, and cover neither those nor each other
 test "a mark that has no room stays beside its end, unless it would cover the other mark" {
   bends = [vec2(0.6, 0.0)] + coil_around(0.0, 0.0) + [vec2(0.6, 0.1)]
   placed = layout_of([(0.0, 0.0), (0.0, 0.1)], [bends])
-  Labels { five_prime, three_prime, .. } = place(placed, no_pairs, [], 1)
+  Labels { five_prime, three_prime, .. } = place(placed, no_pairs, none, 1)
   expect (five_prime.tick.1 - five_prime.tick.0).length().is_near(tick_lengths[0], 1e-6)
   expect five_prime.patch.center.x < 0.0 and five_prime.patch.center.y == 0.0
   expect (three_prime.tick.1 - three_prime.tick.0).length() > tick_lengths[0] + 0.1

@@ -26,7 +26,7 @@ pub type Watch {
   nearby_glimpses: Grid = Grid.new(label_reach),
 }
 
-// The arcs must be all that `widening.uncover` returned, or none.
+// The arcs must be all that `widening.uncover` returned.
 pub fn Watch.new(placed: Layout, arcs: [Arc]) -> Watch {
   var watch = Watch { arcs, letters: Cover.new(placed, arcs) }
   for arc in 0..arcs.size { watch.note_glimpses(arc) }
