@@ -23,6 +23,9 @@ pub fn letter_discs(placed: Layout, interlocked: [Pair]) -> List<Circle> {
   })
 }
 
+// The line from a letter's edge to its label.
+pub data Tick { from: Vec, to: Vec }
+
 // The box that a label's text fills, with its white edge.
 pub data Patch { center: Vec, half_size: Vec }
 
@@ -36,10 +39,7 @@ pub fn Patch.distance_to(self, at: Vec) -> F64 {
   beyond.max(vec2(0.0, 0.0)).length() + min(max(beyond.x, beyond.y), 0.0)
 }
 
-// Each disc is a center and a radius.
-pub fn Patch.touches_any(self, discs: [(Vec, F64)]) -> Bool {
-  discs.any(((center, radius)) => @distance_to(center) < radius)
-}
+pub fn Patch.touches(self, disc: Circle) -> Bool { @distance_to(disc.center) < disc.radius }
 
 pub fn Patch.overlaps(self, other: Patch) -> Bool {
   Patch { ..self, half_size: @half_size + other.half_size }.distance_to(other.center) < 0.0

@@ -33,7 +33,7 @@ test "each number is right, covers no letter or label, and is near the one befor
   var previous = -1
   for label in picture.labels.numbers {
     expect label.text == "{start + label.letter}"
-    expect (label.tick.0 - letters[label.letter]).length().is_near(letter_radius, 1e-6)
+    expect (label.tick.from - letters[label.letter]).length().is_near(letter_radius, 1e-6)
     expect letters.all(at => distance_to_box(label, at) > letter_radius - 0.05)
     expect picture.labels.all().count(other => distance_to_box(label, other.patch.center) < 0.2)
       == 1
@@ -227,8 +227,8 @@ test "marks get out of a heap of letters, and cover neither those nor each other
   Labels { five_prime, three_prime, .. } = place(placed, no_pairs, none, 1)
   for (mark, end) in [(five_prime, letters[0]), (three_prime, letters[letters.size - 1])] {
     expect letters.all(at => distance_to_box(mark, at) >= letter_radius)
-    expect (mark.tick.0 - end).length().is_near(letter_radius, 1e-6)
-    expect distance_to_box(mark, mark.tick.1) < 1e-6
+    expect (mark.tick.from - end).length().is_near(letter_radius, 1e-6)
+    expect distance_to_box(mark, mark.tick.to) < 1e-6
   }
 
   gap = (five_prime.patch.center - three_prime.patch.center).abs()
@@ -242,8 +242,8 @@ test "a mark that has no room stays beside its end, unless it would cover the ot
   bends = [vec2(0.6, 0.0)] + coil_around(0.0, 0.0) + [vec2(0.6, 0.1)]
   placed = layout_of([(0.0, 0.0), (0.0, 0.1)], [bends])
   Labels { five_prime, three_prime, .. } = place(placed, no_pairs, none, 1)
-  expect (five_prime.tick.1 - five_prime.tick.0).length().is_near(tick_lengths[0], 1e-6)
+  expect (five_prime.tick.to - five_prime.tick.from).length().is_near(tick_lengths[0], 1e-6)
   expect five_prime.patch.center.x < 0.0 and five_prime.patch.center.y == 0.0
-  expect (three_prime.tick.1 - three_prime.tick.0).length() > tick_lengths[0] + 0.1
+  expect (three_prime.tick.to - three_prime.tick.from).length() > tick_lengths[0] + 0.1
   expect (three_prime.patch.center - five_prime.patch.center).length() > 0.6
 }

@@ -21,6 +21,10 @@ pub data Frame { origin: Vec, axis: Vec }
 
 pub data Circle { center: Vec, radius: F64 }
 
+pub fn Circle.touches(self, other: Circle) -> Bool {
+  (@center - other.center).length() < @radius + other.radius
+}
+
 pub data Layout {
   backbone: List<Point>,  // These run from the 5' end to the 3' end.
   letters: List<Vec>,

@@ -166,7 +166,7 @@ fn label_marks(label: Label) -> List<Html> {
     <text class="number" x="{pixels(label.patch.center.x)}" y="{pixels(label.patch.center.y)}" dy="4">{label.text}</text>
 
     """
-  [line("tick", label.tick.0, label.tick.1), text]
+  [line("tick", label.tick.from, label.tick.to), text]
 }
 
 // An arc may pass under other letters, so the two that it joins get a ring of its color.
