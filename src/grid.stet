@@ -3,8 +3,9 @@ import ./layout { Vec }
 
 pub type Grid { reach: F64, cells: Map<(Int, Int), List<Size>> }
 
-// The cells that a search looks in. The place's own comes first, since a match is likeliest there.
-const neighborhood = [(0, 0), (0, -1), (0, 1), (-1, 0), (-1, -1), (-1, 1), (1, 0), (1, -1), (1, 1)]
+// A search looks in the cells that are this far across and down. The place's own cell comes first,
+// since a match is likeliest there.
+const offsets = [0, -1, 1]
 
 // A search will visit every item that's within `reach`, and some that are farther.
 pub fn Grid.new(reach: F64) -> Grid { Grid { reach, cells: Map() } }
@@ -17,10 +18,12 @@ pub fn Grid.add(edit self, at: Vec, item: Size) {
 // Stops at the first item that matches.
 pub fn Grid.find_near(self, at: Vec, matches: fn(Size) -> Bool) -> Size? {
   (column, row) = @cell_of(at)
-  for (across, down) in neighborhood {
-    items = @cells.get((column + across, row + down)) else continue
-    for item in items {
-      if matches(item) { return item }
+  for across in offsets {
+    for down in offsets {
+      items = @cells.get((column + across, row + down)) else continue
+      for item in items {
+        if matches(item) { return item }
+      }
     }
   }
 
@@ -29,9 +32,11 @@ pub fn Grid.find_near(self, at: Vec, matches: fn(Size) -> Bool) -> Size? {
 
 pub fn Grid.for_each_near(self, at: Vec, visit: fn(Size)) {
   (column, row) = @cell_of(at)
-  for (across, down) in neighborhood {
-    items = @cells.get((column + across, row + down)) else continue
-    for item in items { visit(item) }
+  for across in offsets {
+    for down in offsets {
+      items = @cells.get((column + across, row + down)) else continue
+      for item in items { visit(item) }
+    }
   }
 }
 
