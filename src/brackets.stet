@@ -13,14 +13,27 @@ pub data TooFewKinds {}
 const openers: Str = "([\{<ABCDEFGHIJKLMNOPQRSTUVWXYZ"
 const closers: Str = ")]}>abcdefghijklmnopqrstuvwxyz"
 
+const mark_set = ascii_set_where(byte => byte == '.' or openers.has(byte) or closers.has(byte))
+
 // Letters alone are more of the strand, so a line of marks needs one of these.
 const telltale_set = ascii_set(".([\{<")
 
-// Returns a line's marks without spaces or an energy, or none if it isn't a line of marks.
-pub fn marks_in(content: Str) -> Text? {
+// Returns a line's marks without spaces or an energy, or none if it isn't a line of marks. It
+// refuses one that would be, if only its energy were in round brackets.
+pub fn marks_in(content: Str, strand_size: Size, line: Int) -> Text? {
   marks = without_energy(content)
-  if marks.bytes.any(byte => byte.is_digit()) or marks.find_in(telltale_set) is none { return none }
-  marks.words().list().join("")
+  if look_like_marks(marks) { return marks.words().list().join("") }
+
+  if without_bare_energy(content, strand_size) is some(rest) and look_like_marks(rest) {
+    fail InvalidInput { line, message: "an energy goes in round brackets, such as (-1.20)" }
+  }
+
+  none
+}
+
+// An unknown mark doesn't rule a line out, so that `read` can say what's wrong with it.
+fn look_like_marks(text: Str) -> Bool {
+  not text.bytes.any(byte => byte.is_digit()) and text.find_in(telltale_set) is not none
 }
 
 fn without_energy(content: Str) -> Str {
@@ -28,22 +41,20 @@ fn without_energy(content: Str) -> Str {
   if rest.strip_suffix(")")?.trim().to_float() is none { content } else { marks }
 }
 
-// Whether the line has a mark for each letter and then a number, bare or in square brackets. The
-// marks are counted off, since a dot or a [ could belong to either.
-pub fn has_bare_energy(content: Str, strand_size: Size) -> Bool {
+// If the line has a mark for each letter and then a number, bare or in square brackets, returns the
+// marks. They're counted off, since a dot or a [ could belong to either.
+fn without_bare_energy(content: Str, strand_size: Size) -> Str? {
   var end = 0, marks = 0
   while marks < strand_size {
-    byte = content.get(end) else return false
-    if is_mark(byte) { marks += 1 } else if not byte.is_space() { return false }
+    byte = try content.get(end)
+    if mark_set.has(byte) { marks += 1 } else if not byte.is_space() { return none }
     end += 1
   }
 
   energy = content[end..].trim()
   number = energy.strip_prefix("[")?.strip_suffix("]") else energy
-  content[..end].find_in(telltale_set) is not none and number.trim().to_float() is not none
+  if number.trim().to_float() is none { none } else { content[..end] }
 }
-
-fn is_mark(byte: u8) -> Bool { byte == '.' or openers.has(byte) or closers.has(byte) }
 
 // Pairs each closing mark with the nearest open one of its kind.
 pub fn read(letters: Str, marks: Str, line: Int) -> Strand {
@@ -68,11 +79,11 @@ pub fn read(letters: Str, marks: Str, line: Int) -> Strand {
 }
 
 fn check_marks(marks: Str, strand_size: Size, line: Int) {
-  for at, mark in marks.char_list() {
-    if mark != '.' and not openers.contains("{mark}") and not closers.contains("{mark}") {
-      message = "\"{mark}\" at position {at + 1} isn't a dot or a bracket"
-      fail InvalidInput { line, message }
-    }
+  // The marks before the first unknown one are ASCII, so its byte is also its position.
+  at = marks.skip(0, mark_set)
+  if marks.decode_char(at) is some((unknown, _)) {
+    message = "\"{unknown}\" at position {at + 1} isn't a dot or a bracket"
+    fail InvalidInput { line, message }
   }
 
   if marks.size != strand_size {

@@ -1,7 +1,10 @@
 import ./samples
 import ./slow_nesting { earliest_by_trying_all }
 
-test marks_in {
+// The strand has nine letters, so none of these lines is a mark for each and then a bare energy.
+fn marks_under_nine(content: Str) -> Text? { marks_in(content, 9, line: 2) }
+
+test marks_under_nine {
   "((. .))\t[]"     => "((..))[]"
   "(...) ( -1.20)"  => "(...)"
   "(...)(-12)"      => "(...)"

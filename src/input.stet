@@ -47,10 +47,8 @@ fn parse_letters_first(all: [Line], any_letters: Bool, start: Start) -> Input {
     may_be_marks = not letters.is_empty() and not is_past_letters
 
     // The marks are looked for first, since they may begin with a letter or a >.
-    if may_be_marks and brackets.marks_in(content) is some(marks) {
+    if may_be_marks and brackets.marks_in(content, letters.size, line) is some(marks) {
       marked = brackets.read(letters, marks, line)
-    } else if may_be_marks and brackets.has_bare_energy(content, letters.size) {
-      fail InvalidInput { line, message: "an energy goes in round brackets, such as (-1.20)" }
     } else if whole_line.strip_prefix(">") is some(name) {
       if title is not none or not letters.is_empty() {
         fail InvalidInput { line, message: "there can be one title, before the letters" }
