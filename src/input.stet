@@ -7,11 +7,9 @@
 //     2-8, (3, 7)
 import scan
 import ./brackets
-import ./lines { InvalidInput, Line }
+import ./lines { Input, InvalidInput, Line }
 import ./strand { AlreadyPaired, Pair, Start, Strand, are_bases }
 import ./tables
-
-pub data Input { title: Text?, strand: Strand }
 
 const letter_set = ascii_set_where(byte => byte.is_letter())
 const digit_set = ascii_set("0123456789")
@@ -54,7 +52,7 @@ fn parse_letters_first(all: [Line], any_letters: Bool, start: Start) -> Input {
         fail InvalidInput { line, message: "there can be one title, before the letters" }
       }
 
-      title = name.trim()
+      title = name
     } else if not is_past_letters and letter_set.has(content[0]) {
       letters.add(parse_letters(content, line, any_letters))
     } else if letters.is_empty() {
@@ -72,7 +70,7 @@ fn parse_letters_first(all: [Line], any_letters: Bool, start: Start) -> Input {
   for (line, content) in pair_lines { add_pairs(edit strand, content, start, line) }
 
   // A lone > uses up the title's line, but is no title.
-  Input { title: if title == "" { none } else { title }, strand }
+  Input { title: lines.parse_title(title else ""), strand }
 }
 
 fn parse_letters(content: Str, line: Int, any_letters: Bool) -> Text {
@@ -95,11 +93,7 @@ fn add_pairs(edit strand: Strand, content: Str, start: Start, line: Int) {
     (first, second) = scan_pair(edit scanner)
       else fail InvalidInput { line, message: "expected pairs of positions, such as 1 9 or 1-9" }
     one = lines.parse_position(first, strand.size(), start, line)
-    other = lines.parse_position(second, strand.size(), start, line)
-    if one == other {
-      fail InvalidInput { line, message: "position {start + one} can't pair with itself" }
-    }
-
+    other = lines.parse_partner(second, one, strand.size(), start, line)
     strand.add(Pair { left: min(one, other), right: max(one, other) }) catch AlreadyPaired(e) {
       message = "position {start + e.position} is already paired with {start + e.partner}"
       fail InvalidInput { line, message }

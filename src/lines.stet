@@ -1,5 +1,9 @@
-// What every form of input shares: its lines and comments, its positions, and the limit on letters.
-import ./strand { Start, are_bases }
+// What every form of input shares: what it's read into, its lines and comments, its titles and
+// positions, and the limit on letters.
+import ./strand { Start, Strand, are_bases }
+
+// One structure, as it was read.
+pub data Input { title: Text?, strand: Strand }
 
 pub data InvalidInput { line: Int, message: Text }
 
@@ -28,6 +32,12 @@ pub fn split(text: Str) -> List<Line> {
   all
 }
 
+// Reads what follows a > or a CT heading's count. If that's blank, there's no title.
+pub fn parse_title(rest: Str) -> Text? {
+  title = rest.trim()
+  if title.is_empty() { none } else { title }
+}
+
 pub fn check_bases(letters: Str, line: Int, any_letters: Bool) {
   claim succeeds == (any_letters or are_bases(letters))
 
@@ -48,4 +58,18 @@ pub fn parse_position(digits: Str, strand_size: Size, start: Start, line: Int) -
   last = start + strand_size - 1
   if digits.to_int() is some(number) and start <= number <= last { return number - start }
   fail InvalidInput { line, message: "position {digits} isn't between {start} and {last}" }
+}
+
+// Reads the position that the letter `at` pairs with. Like the result, `at` counts from 0.
+pub fn parse_partner(digits: Str, at: Size, strand_size: Size, start: Start, line: Int) -> Size {
+  claim if succeeds {
+    result != at and result < strand_size and digits.to_int() == start + result
+  }
+
+  partner = parse_position(digits, strand_size, start, line)
+  if partner == at {
+    fail InvalidInput { line, message: "position {start + at} can't pair with itself" }
+  }
+
+  partner
 }

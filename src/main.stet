@@ -3,8 +3,8 @@ import io
 import system
 import ./brackets
 import ./drawing
-import ./input { Input }
-import ./lines { InvalidInput }
+import ./input
+import ./lines { Input, InvalidInput }
 import ./overlaps { Overlap }
 import ./strand
 import ./svg

@@ -1,5 +1,6 @@
 // Sums up what's read from a text, for the tests of the readers.
-import ./input { Input }
+import ./input
+import ./lines { Input }
 import ./strand { Start }
 
 // Each structure's title, letters and pairs, as in ">A title> GAC 1-3", or else the mistake and its

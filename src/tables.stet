@@ -4,8 +4,7 @@
 //     1 G 3      1 G 0 2 3 1
 //     2 A 0      2 A 1 3 0 2
 //     3 C 1      3 C 2 0 1 3
-import ./input { Input }
-import ./lines { InvalidInput, Line }
+import ./lines { Input, InvalidInput, Line }
 import ./strand { Pair, Start, Strand, are_bases }
 
 table Form | row: Str {
@@ -147,8 +146,7 @@ fn read_ct(heading: Line, body: [Line], any_letters: Bool) -> Listing {
     fail InvalidInput { line: heading.number, message }
   }
 
-  title = heading.text.trim_prefix(count).trim()
-  listing_of(if title.is_empty() { none } else { title }, rows)
+  listing_of(lines.parse_title(heading.text.trim_prefix(count)), rows)
 }
 
 fn row_in(line: Line, form: Form) -> Row? {
@@ -223,12 +221,7 @@ fn first_break(rows: [Row]) -> Break? {
 
 fn partner_of(row: Row, at: Size, strand_size: Size) -> Size? {
   if row.partner.to_int() == 0 { return none }
-  partner = lines.parse_position(row.partner, strand_size, start: 1, line: row.line)
-  if partner == at {
-    fail InvalidInput { line: row.line, message: "position {at + 1} can't pair with itself" }
-  }
-
-  partner
+  lines.parse_partner(row.partner, at, strand_size, start: 1, line: row.line)
 }
 
 fn pair_up(listing: Listing) -> Strand {
