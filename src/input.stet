@@ -37,40 +37,53 @@ fn parse_letters_first(all: [Line], any_letters: Bool, start: Start) -> Input {
   claim if succeeds { result.strand.size() > 0 }
   claim if succeeds { any_letters or are_bases(result.strand.letters) }
 
-  var title: Text? = none, letters = "", marked: Strand? = none, pair_lines = List<(Int, Str)>()
-  for Line { number: line, text: whole_line, content } in all {
+  (title, below_title) = split_title(all)
+  var (strand, pair_lines) = parse_strand(below_title, any_letters)
+
+  // A late title is reported ahead of any mistake in the pairs.
+  for line in pair_lines { refuse_title(line) }
+  for line in pair_lines { add_pairs(edit strand, line.content, start, line.number) }
+
+  Input { title, strand }
+}
+
+// Returns any title, and the lines below it. A lone > uses up the title's line, but is no title.
+fn split_title(all: [Line]) -> (Text?, [Line]) {
+  name = all.first()?.text.strip_prefix(">") else return (none, all)
+  (lines.parse_title(name), all[1..])
+}
+
+fn refuse_title(line: Line) {
+  if line.text.starts_with(">") {
+    fail InvalidInput { line: line.number, message: "there can be one title, before the letters" }
+  }
+}
+
+// Reads the letters and any marks, and returns the lines below those too.
+fn parse_strand(all: [Line], any_letters: Bool) -> (Strand, [Line]) {
+  claim if succeeds { result.0.size() > 0 }
+  claim if succeeds { any_letters or are_bases(result.0.letters) }
+
+  var letters = "", rest = all
+  while rest.first() is some(line) and letter_set.has(line.content[0]) {
     invariant any_letters or are_bases(letters)
 
-    is_past_letters = marked is not none or not pair_lines.is_empty()
-    may_be_marks = not letters.is_empty() and not is_past_letters
+    letters.add(parse_letters(line.content, line.number, any_letters))
+    rest = rest[1..]
 
-    // The marks are looked for first, since they may begin with a letter or a >.
-    if may_be_marks and brackets.marks_in(content, letters.size, line) is some(marks) {
-      marked = brackets.read(letters, marks, line)
-    } else if whole_line.strip_prefix(">") is some(name) {
-      if title is not none or not letters.is_empty() {
-        fail InvalidInput { line, message: "there can be one title, before the letters" }
-      }
-
-      title = name
-    } else if not is_past_letters and letter_set.has(content[0]) {
-      letters.add(parse_letters(content, line, any_letters))
-    } else if letters.is_empty() {
-      fail InvalidInput { line, message: "expected the strand's letters" }
-    } else {
-      pair_lines.push((line, content))
+    // The next line may be marks even if it begins with a letter or a >.
+    next = rest.first() else break
+    if brackets.marks_in(next.content, letters.size, next.number) is some(marks) {
+      return (brackets.read(letters, marks, next.number), rest[1..])
     }
   }
 
   if letters.is_empty() {
-    fail InvalidInput { line: 1, message: "expected the strand's letters" }
+    if all.first() is some(line) { refuse_title(line) }
+    fail InvalidInput { line: all.first()?.number else 1, message: "expected the strand's letters" }
   }
 
-  var strand = marked else Strand.new(letters)
-  for (line, content) in pair_lines { add_pairs(edit strand, content, start, line) }
-
-  // A lone > uses up the title's line, but is no title.
-  Input { title: lines.parse_title(title else ""), strand }
+  (Strand.new(letters), rest)
 }
 
 fn parse_letters(content: Str, line: Int, any_letters: Bool) -> Text {
