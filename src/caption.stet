@@ -27,7 +27,7 @@ pub fn rows(picture: Drawing, title: Str?) -> List<Row> {
   all.push(Row { topic: :plain, text: summary(picture) })
 
   for kind in Kind.all {
-    count = picture.loops.count(ring => ring.kind() == kind)
+    count = picture.loops.count(node => node.kind() == kind)
     if count > 0 and kind is not :exterior {
       all.push(Row { topic: :loops(kind), text: count.with_noun(kind.title) })
     }
@@ -59,7 +59,7 @@ fn overlap_rows(overlaps: [Overlap], start: Start) -> List<Row> {
 fn summary(picture: Drawing) -> Text {
   letters = picture.strand.size().with_noun("letter")
   pairs = picture.rungs.size.with_noun("nested pair")
-  stems = picture.loops.count(ring => ring.rungs > 0).with_noun("stem")
+  stems = picture.loops.count(node => node.rungs > 0).with_noun("stem")
   "{letters}, with {pairs} in {stems}"
 }
 

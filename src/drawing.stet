@@ -55,7 +55,7 @@ pub fn draw(strand: Strand, max_growth: Growth? = none, start: Start = 1) -> Dra
   // The stems and loops fill the strand, and the stems hold just the rungs.
   claim structure.is_tree(result.loops) and result.loops[0].to == strand.size()
   claim every pair: Pair {
-    result.rungs.has(pair) == any ring in result.loops { ring.has_rung(pair.left, pair.right) }
+    result.rungs.has(pair) == any node in result.loops { node.has_rung(pair.left, pair.right) }
   }
 
   // The backbone passes each letter once, in strand order, and that's where the letter is drawn.
@@ -120,7 +120,7 @@ fn arrange(loops: [Loop], split: Split, max_growth: Growth?) -> Attempt {
   if letters_in(untangled.overlaps) < letters_in(plain.overlaps) { untangled } else { plain }
 }
 
-fn natural_shapes(loops: [Loop]) -> List<Shape> { loops.map(ring => shape.natural(ring)) }
+fn natural_shapes(loops: [Loop]) -> List<Shape> { loops.map(node => shape.natural(node)) }
 
 fn attempt(loops: [Loop], shapes: [Shape], split: Split) -> Attempt {
   placed = layout.place(loops, shapes)

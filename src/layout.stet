@@ -60,10 +60,10 @@ pub fn place(loops: [Loop], shapes: [Shape]) -> Layout {
   tilt = if shapes[0].headings is [only] { pi - only } else { 0.0 }
   upright = Frame { origin: Vec2.zero(), axis: vec2(0.0, -1.0).rotate(direction(tilt)) }
   var frames = List.filled(loops.size, upright), circles = List<Circle>()
-  for index, ring in loops {
-    circle = circle_of(ring, shapes[index], frames[index])
+  for index, node in loops {
+    circle = circle_of(node, shapes[index], frames[index])
     circles.push(circle)
-    for at, branch in ring.branches {
+    for at, branch in node.branches {
       frames[branch] = branch_frame(circle, frames[index], shapes[index].headings[at])
     }
   }
@@ -88,18 +88,18 @@ pub fn trace(loops: [Loop], shapes: [Shape], root: Size, root_frame: Frame) -> L
     }
 
     Visit { index, frame, gap } = visit
-    ring = loops[index]
-    circle = circle_of(ring, shapes[index], frame)
+    node = loops[index]
+    circle = circle_of(node, shapes[index], frame)
     headings = shapes[index].headings
-    if gap == 0 { add_rail(edit points, ring, frame, :outward) }
+    if gap == 0 { add_rail(edit points, node, frame, :outward) }
 
-    after = if gap == 0 { ring.from } else { loops[ring.branches[gap - 1]].end() }
-    add_gap(edit points, ring, gap, after, headings, circle, frame)
-    if ring.branches.get(gap) is some(branch) {
+    after = if gap == 0 { node.from } else { loops[node.branches[gap - 1]].end() }
+    add_gap(edit points, node, gap, after, headings, circle, frame)
+    if node.branches.get(gap) is some(branch) {
       path.push(Visit { ..visit, gap: gap + 1 })
       path.push(Visit { index: branch, frame: branch_frame(circle, frame, headings[gap]) })
     } else {
-      add_rail(edit points, ring, frame, :back)
+      add_rail(edit points, node, frame, :back)
     }
   }
 
@@ -107,12 +107,12 @@ pub fn trace(loops: [Loop], shapes: [Shape], root: Size, root_frame: Frame) -> L
 }
 
 // A lone pair gets a neck, or the letters of two large loops would collide beside it.
-pub fn stem_length(ring: Loop) -> F64 { F64(max(ring.rungs - 1, 1)) }
+pub fn stem_length(node: Loop) -> F64 { F64(max(node.rungs - 1, 1)) }
 
 pub fn direction(angle: F64) -> Vec { vec2(angle.cos(), angle.sin()) }
 
-fn circle_of(ring: Loop, form: Shape, frame: Frame) -> Circle {
-  distance = stem_length(ring) + rung_distance(form.radius)
+fn circle_of(node: Loop, form: Shape, frame: Frame) -> Circle {
+  distance = stem_length(node) + rung_distance(form.radius)
   Circle { center: frame.origin + frame.axis * distance, radius: form.radius }
 }
 
@@ -124,19 +124,19 @@ fn branch_frame(circle: Circle, frame: Frame, heading: F64) -> Frame {
 type Rail = outward | back
 
 // Adds one side of the loop's stem.
-fn add_rail(edit points: List<Point>, ring: Loop, frame: Frame, rail: Rail) {
+fn add_rail(edit points: List<Point>, node: Loop, frame: Frame, rail: Rail) {
   claim every from: Size {
-    first = if rail is :outward { ring.from - ring.rungs } else { ring.to }
-    if passes(old points, from, first) { passes(points, from, first + ring.rungs) }
+    first = if rail is :outward { node.from - node.rungs } else { node.to }
+    if passes(old points, from, first) { passes(points, from, first + node.rungs) }
   }
 
   across = frame.axis.perpendicular() * (rung_length / 2.0)
   (first, start, along) = match rail {
-    :outward => (ring.start(), frame.origin - across, frame.axis)
-    :back => (ring.to, frame.origin + frame.axis * stem_length(ring) + across, -frame.axis)
+    :outward => (node.start(), frame.origin - across, frame.axis)
+    :back => (node.to, frame.origin + frame.axis * stem_length(node) + across, -frame.axis)
   }
 
-  if ring.rungs == 1 {
+  if node.rungs == 1 {
     if first > 0 {
       points.push(Point { at: start, letter: first - 1, is_letter: false })
     }
@@ -146,7 +146,7 @@ fn add_rail(edit points: List<Point>, ring: Loop, frame: Frame, rail: Rail) {
     return
   }
 
-  for rung in 0..ring.rungs {
+  for rung in 0..node.rungs {
     invariant every from: Size {
       if passes(old points, from, first) { passes(points, from, first + rung) }
     }
@@ -158,27 +158,27 @@ fn add_rail(edit points: List<Point>, ring: Loop, frame: Frame, rail: Rail) {
 // Adds the part of a loop's circle that lies between two stems. Its letters begin at `first`.
 fn add_gap(
   edit points: List<Point>,
-  ring: Loop,
+  node: Loop,
   gap: Size,
   first: Size,
   headings: [F64],
   circle: Circle,
   frame: Frame,
 ) {
-  claim gap < ring.gaps.size
+  claim gap < node.gaps.size
   claim every from: Size {
-    if passes(old points, from, first) { passes(points, from, first + ring.gaps[gap]) }
+    if passes(old points, from, first) { passes(points, from, first + node.gaps[gap]) }
   }
 
   half_rung = chord_angle(rung_length, circle.radius) / 2.0
   var start = half_rung + if gap == 0 { 0.0 } else { headings[gap - 1] }
   end = (headings.get(gap) else tau) - half_rung
-  count = ring.gaps[gap]
+  count = node.gaps[gap]
   var spacing = (end - start) / F64(count + 1)
 
   // The strand's loose ends aren't stretched. They stay beside the nearest stem.
-  is_head = ring.rungs == 0 and gap == 0
-  is_tail = ring.rungs == 0 and gap == headings.size
+  is_head = node.rungs == 0 and gap == 0
+  is_tail = node.rungs == 0 and gap == headings.size
   if is_head or is_tail { spacing = min(spacing, chord_angle(1.0, circle.radius)) }
   if is_head { start = end - spacing * F64(count + 1) }
 

@@ -5,7 +5,7 @@ import ./structure
 
 fn natural_layout(strand: Strand, growth: F64 = 1.0) -> Layout {
   loops = structure.find_loops(strand.size(), nesting.split(strand).nested)
-  shapes = loops.map(ring => shape.natural(ring))
+  shapes = loops.map(node => shape.natural(node))
   place(loops, shapes.map(form => Shape { ..form, radius: form.radius * growth }))
 }
 

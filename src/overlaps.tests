@@ -45,7 +45,7 @@ test "the grid finds all that comparing every two marks does" (seed: u64, size: 
   sample = samples.branched(size, seed)
   nested = nesting.split(sample).nested
   loops = structure.find_loops(sample.size(), nested)
-  placed = layout.place(loops, loops.map(ring => shape.natural(ring)))
+  placed = layout.place(loops, loops.map(node => shape.natural(node)))
   marks = marks_of(placed, nested)
   var expected = Set<Size>(), found = Set<Size>()
   for mark in marks {

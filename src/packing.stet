@@ -1,14 +1,14 @@
 // Turns the branches of one loop so that they clear each other.
 //
 // Turning a branch doesn't change how far its points are from the loop's center. So the plane is
-// cut into rings around that center, and two branches are clear if their angles are apart in each
-// ring.
+// cut into bands around that center, and two branches are clear if their angles are apart in each
+// band.
 import math { tau }
 import ./layout { Vec }
 import ./shape { Shape, least_angles, rung_distance, rung_length }
 import ./structure { Loop }
 
-const ring_width = 0.5
+const band_width = 0.5
 
 // Absorbs rounding, since a loop of its natural size has no angle to spare.
 const tolerance = 1e-9
@@ -22,29 +22,29 @@ pub data Limbs { behind: Limb, branches: List<Limb> }
 
 pub data Packing { form: Shape, is_clear: Bool }
 
-// The angles that a limb covers in one ring, measured from its stem.
+// The angles that a limb covers in one band, measured from its stem.
 data Span { low: F64, high: F64 }
 
-// A limb's spans, from the innermost ring outward.
+// A limb's spans, from the innermost band outward.
 data Outline { spans: List<Span>, touches_loop: Bool }
 
 data Crowd { behind: List<Span>, branches: List<List<Span>>, least_angles: List<F64> }
 
 // Returns headings that are near `aims`, and keep the limbs apart. If this radius leaves no room
 // for that, they share out the shortage.
-pub fn pack(ring: Loop, limbs: Limbs, radius: F64, aims: [F64]) -> Packing {
+pub fn pack(node: Loop, limbs: Limbs, radius: F64, aims: [F64]) -> Packing {
   outlines = limbs.branches.map(limb => outline_of(limb, radius, F64.infinity()))
-  ring_count = outlines.map(outline => outline.spans.size).max() else 0
-  var behind = outline_of(limbs.behind, radius, F64(ring_count) * ring_width)
+  band_count = outlines.map(outline => outline.spans.size).max() else 0
+  var behind = outline_of(limbs.behind, radius, F64(band_count) * band_width)
 
   // A ray continues from where the limb behind ends, so that branches can't meet around it.
   ray = behind.spans.last().map(span => (span.low + span.high) / 2.0) else 0.0
-  behind.spans.grow_to(ring_count, Span { low: ray, high: ray })
+  behind.spans.grow_to(band_count, Span { low: ray, high: ray })
 
   crowd = Crowd {
     behind: behind.spans,
     branches: outlines.map(outline => outline.spans),
-    least_angles: least_angles(ring, radius),
+    least_angles: least_angles(node, radius),
   }
 
   mirror = crowd.mirrored()
@@ -75,8 +75,8 @@ fn Crowd.sweep(self, targets: [F64]) -> List<F64> {
   var taken = @behind.map(span => span.high), headings = List<F64>(), heading = 0.0
   for at, spans in @branches {
     heading = max(targets[at], heading + @least_angles[at])
-    for ring, span in spans { heading = max(heading, taken[ring] - span.low) }
-    for ring, span in spans { taken[ring] = max(taken[ring], heading + span.high) }
+    for band, span in spans { heading = max(heading, taken[band] - span.low) }
+    for band, span in spans { taken[band] = max(taken[band], heading + span.high) }
     headings.push(heading)
   }
 
@@ -136,9 +136,9 @@ fn outline_of(limb: [Vec], radius: F64, max_height: F64) -> Outline {
     room = clearance(height)
     angle = winding + at.y.atan2(at.x)
     spread = min(room / distance, 1.0).asin()
-    last = ring_at(height + room)
+    last = band_at(height + room)
     outline.spans.grow_to(last + 1, Span { low: F64.infinity(), high: -F64.infinity() })
-    for edit span in outline.spans[ring_at(height - room)..last + 1] {
+    for edit span in outline.spans[band_at(height - room)..last + 1] {
       span = Span { low: min(span.low, angle - spread), high: max(span.high, angle + spread) }
     }
   }
@@ -151,5 +151,5 @@ fn is_in_front(point: Vec) -> Bool {
   point.x > 0.99 or (point.x > -0.01 and point.y.abs() < rung_length / 2.0 + 0.01)
 }
 
-// The first ring takes in all that's inside the loop.
-fn ring_at(height: F64) -> Size { (height / ring_width).to_int_clamped(0, 1 << 48) }
+// The first band takes in all that's inside the loop.
+fn band_at(height: F64) -> Size { (height / band_width).to_int_clamped(0, 1 << 48) }

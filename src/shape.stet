@@ -38,20 +38,20 @@ pub fn rung_distance(radius: F64) -> F64 {
 
 // For each gap, returns the least angle between the stems at its ends that leaves room for its
 // letters.
-pub fn least_angles(ring: Loop, radius: F64) -> List<F64> {
+pub fn least_angles(node: Loop, radius: F64) -> List<F64> {
   (rung, step) = (chord_angle(rung_length, radius), chord_angle(1.0, radius))
-  ring.gaps.map(letters => rung + F64(letters + 1) * step)
+  node.gaps.map(letters => rung + F64(letters + 1) * step)
 }
 
 // Returns the smallest circle that holds the loop, with its letters evenly spaced.
-pub fn natural(ring: Loop) -> Shape {
-  var too_small = min_radius, enough = F64(ring.gaps.sum() + 3 * ring.gaps.size)
+pub fn natural(node: Loop) -> Shape {
+  var too_small = min_radius, enough = F64(node.gaps.sum() + 3 * node.gaps.size)
   for _ in 0..50 {
     middle = (too_small + enough) / 2.0
-    if least_angles(ring, middle).sum() > tau { too_small = middle } else { enough = middle }
+    if least_angles(node, middle).sum() > tau { too_small = middle } else { enough = middle }
   }
 
-  angles = least_angles(ring, enough)
+  angles = least_angles(node, enough)
   stretch = tau / angles.sum()
   var headings = List<F64>(), heading = 0.0
   for angle in angles[..angles.size - 1] {

@@ -13,7 +13,7 @@ pub table Kind | title: Str {
 }
 
 // A loop, with the stem that leads to it. The exterior loop holds the strand's ends, and has no
-// stem.
+// stem. Since `loop` is a reserved word, a variable that holds one is called a `node` of the tree.
 pub data Loop {
   from: Size,  // The stem's innermost pair encloses `from..to`.
   to: Size,
@@ -36,32 +36,32 @@ pub fn Loop.kind(self) -> Kind {
 }
 
 // The first letter after the loop's stem, or after the branch that comes before this gap.
-pub spec fn gap_start(loops: [Loop], ring: Loop, gap: Int) -> Int {
-  if 0 < gap <= ring.branches.size and ring.branches[gap - 1] < loops.size {
-    loops[ring.branches[gap - 1]].to + loops[ring.branches[gap - 1]].rungs
+pub spec fn gap_start(loops: [Loop], node: Loop, gap: Int) -> Int {
+  if 0 < gap <= node.branches.size and node.branches[gap - 1] < loops.size {
+    loops[node.branches[gap - 1]].to + loops[node.branches[gap - 1]].rungs
   } else {
-    ring.from
+    node.from
   }
 }
 
 // The loop's gaps and branches fill `from..to` in turn. No letter is skipped, or used twice.
-pub spec fn is_tiled(loops: [Loop], ring: Loop) -> Bool {
-  ring.gaps.size == ring.branches.size + 1
-    and gap_start(loops, ring, ring.branches.size) + ring.gaps[ring.branches.size] == ring.to
-    and every gap, branch in ring.branches {
+pub spec fn is_tiled(loops: [Loop], node: Loop) -> Bool {
+  node.gaps.size == node.branches.size + 1
+    and gap_start(loops, node, node.branches.size) + node.gaps[node.branches.size] == node.to
+    and every gap, branch in node.branches {
       branch < loops.size
         and loops[branch].rungs > 0
-        and gap_start(loops, ring, gap) + ring.gaps[gap] == loops[branch].from - loops[branch].rungs
+        and gap_start(loops, node, gap) + node.gaps[gap] == loops[branch].from - loops[branch].rungs
     }
 }
 
 // The exterior loop comes first, and each loop comes before its
 // branches.
 pub spec fn is_tree(loops: [Loop]) -> Bool {
-  loops.size > 0 and loops[0].from == 0 and loops[0].rungs == 0 and every index, ring in loops {
-    ring.rungs <= ring.from <= ring.to
-      and is_tiled(loops, ring)
-      and every branch in ring.branches { index < branch }
+  loops.size > 0 and loops[0].from == 0 and loops[0].rungs == 0 and every index, node in loops {
+    node.rungs <= node.from <= node.to
+      and is_tiled(loops, node)
+      and every branch in node.branches { index < branch }
   }
 }
 
@@ -76,12 +76,12 @@ pub fn find_loops(strand_size: Size, nested: [Pair]) -> List<Loop> {
 
   // The stems hold just the nested pairs.
   claim every pair: Pair {
-    nested.has(pair) == any ring in result { ring.has_rung(pair.left, pair.right) }
+    nested.has(pair) == any node in result { node.has_rung(pair.left, pair.right) }
   }
 
   // A stem goes on for as long as its pairs stack.
-  claim every ring in result[1..] {
-    every pair in nested { pair.left != ring.from or pair.right != ring.to - 1 }
+  claim every node in result[1..] {
+    every pair in nested { pair.left != node.from or pair.right != node.to - 1 }
   }
 
   closes_at = closing_positions(strand_size, nested)

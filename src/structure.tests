@@ -5,7 +5,7 @@ fn loops_in(brackets: Str) -> List<Loop> {
   find_loops(brackets.size, nesting.split(samples.from_brackets(brackets)).nested)
 }
 
-fn kinds_in(brackets: Str) -> List<Kind> { loops_in(brackets).map(each_loop => each_loop.kind()) }
+fn kinds_in(brackets: Str) -> List<Kind> { loops_in(brackets).map(node => node.kind()) }
 
 expect kinds_in("...") == [:exterior]
 expect kinds_in("()") == [:exterior, :hairpin]

@@ -128,10 +128,10 @@ fn disc(class: Str, center: Vec, radius: F64) -> Html {
 // Tints each loop by its kind.
 fn loop_discs(picture: Drawing) -> List<Html> {
   var discs = List<Html>()
-  for index, ring in picture.loops {
-    if ring.kind() is :exterior { continue }
+  for index, node in picture.loops {
+    if node.kind() is :exterior { continue }
     circle = picture.layout.circles[index]
-    discs.push(disc(ring.kind().name, circle.center, circle.radius))
+    discs.push(disc(node.kind().name, circle.center, circle.radius))
   }
 
   discs

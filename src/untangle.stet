@@ -26,25 +26,25 @@ pub fn untangle(loops: [Loop], natural: [Shape], max_growth: Growth) -> List<Sha
 // becomes.
 fn spread(loops: [Loop], natural: [Shape], max_growth: Growth) -> List<Shape> {
   var shapes = copy natural
-  for index, ring in reverse loops {
-    if ring.branches.is_empty() { continue }
+  for index, node in reverse loops {
+    if node.branches.is_empty() { continue }
 
     largest = natural[index].radius * F64(max_growth)
-    aim = straightened(ring, natural[index], largest)
-    shapes[index] = grow(ring, branch_limbs(loops, shapes, ring), aim, largest)
+    aim = straightened(node, natural[index], largest)
+    shapes[index] = grow(node, branch_limbs(loops, shapes, node), aim, largest)
   }
 
   shapes
 }
 
 // Returns the smallest shape whose branches clear each other and the wall, or else the largest.
-fn grow(ring: Loop, take branches: List<Limb>, aim: Shape, largest: F64) -> Shape {
+fn grow(node: Loop, take branches: List<Limb>, aim: Shape, largest: F64) -> Shape {
   var limbs = Limbs { behind: [], branches }, too_small = aim.radius, radius = aim.radius
   loop {
-    limbs.behind = wall(ring, limbs.branches, radius)
-    Packing { form, is_clear } = pack(ring, limbs, radius, aim.headings)
+    limbs.behind = wall(node, limbs.branches, radius)
+    Packing { form, is_clear } = pack(node, limbs, radius, aim.headings)
     if is_clear {
-      return shrink(ring, limbs, form, Shape { ..aim, radius: too_small })
+      return shrink(node, limbs, form, Shape { ..aim, radius: too_small })
     }
 
     if radius >= largest { return form }
@@ -55,11 +55,11 @@ fn grow(ring: Loop, take branches: List<Limb>, aim: Shape, largest: F64) -> Shap
 
 // Straightens a bulge or an internal loop, since a straight branch takes the least room beside
 // others.
-fn straightened(ring: Loop, natural: Shape, largest: F64) -> Shape {
-  if ring.kind() is not (:bulge | :interior) { return natural }
+fn straightened(node: Loop, natural: Shape, largest: F64) -> Shape {
+  if node.kind() is not (:bulge | :interior) { return natural }
 
   var radius = natural.radius
-  while radius < largest and least_angles(ring, radius).any(angle => angle > pi) {
+  while radius < largest and least_angles(node, radius).any(angle => angle > pi) {
     radius = min(radius * precision, largest)
   }
 
@@ -74,12 +74,12 @@ fn settle(loops: [Loop], natural: [Shape], edit shapes: List<Shape>) {
     .filled_by(loops.size, index => index)
     .sorted_by(index => natural[index].radius - shapes[index].radius)
   for index in most_enlarged_first {
-    (ring, aim) = (loops[index], natural[index])
+    (node, aim) = (loops[index], natural[index])
     if shapes[index].is_near(aim) { continue }
 
-    behind = limb_behind(ring, placed, placed.frames[index])
-    limbs = Limbs { behind, branches: branch_limbs(loops, shapes, ring) }
-    form = relaxed(ring, limbs, shapes[index].radius, aim) else continue
+    behind = limb_behind(node, placed, placed.frames[index])
+    limbs = Limbs { behind, branches: branch_limbs(loops, shapes, node) }
+    form = relaxed(node, limbs, shapes[index].radius, aim) else continue
     if form.is_near(shapes[index]) { continue }
 
     shapes[index] = form
@@ -88,53 +88,53 @@ fn settle(loops: [Loop], natural: [Shape], edit shapes: List<Shape>) {
 }
 
 // Returns the clear shape that's nearest to `aim`, and no larger than `radius`.
-fn relaxed(ring: Loop, limbs: Limbs, radius: F64, aim: Shape) -> Shape? {
-  smallest = pack(ring, limbs, aim.radius, aim.headings)
+fn relaxed(node: Loop, limbs: Limbs, radius: F64, aim: Shape) -> Shape? {
+  smallest = pack(node, limbs, aim.radius, aim.headings)
   if smallest.is_clear { return smallest.form }
 
-  largest = pack(ring, limbs, radius, aim.headings)
-  if largest.is_clear { shrink(ring, limbs, largest.form, aim) } else { none }
+  largest = pack(node, limbs, radius, aim.headings)
+  if largest.is_clear { shrink(node, limbs, largest.form, aim) } else { none }
 }
 
 // All of the strand that isn't on the loop or its branches, from the loop's stem around to its
 // stem.
-fn limb_behind(ring: Loop, placed: Layout, frame: Frame) -> Limb {
-  if ring.kind() is :exterior { return [] }
+fn limb_behind(node: Loop, placed: Layout, frame: Frame) -> Limb {
+  if node.kind() is :exterior { return [] }
 
-  before = placed.backbone.partition_point(point => point.letter < ring.from - 1)
-  after = placed.backbone.partition_point(point => point.letter < ring.to)
-  origin = frame.origin + frame.axis * layout.stem_length(ring)
+  before = placed.backbone.partition_point(point => point.letter < node.from - 1)
+  after = placed.backbone.partition_point(point => point.letter < node.to)
+  origin = frame.origin + frame.axis * layout.stem_length(node)
   turn_back = vec2(-frame.axis.x, frame.axis.y)
   points = placed.backbone[after..] + placed.backbone[..before + 1]
   points.map(point => (point.at - origin).rotate(turn_back))
 }
 
 // Returns the clear shape that's nearest to `aim`, given one that's clear and at least as large.
-fn shrink(ring: Loop, limbs: Limbs, clear: Shape, aim: Shape) -> Shape {
+fn shrink(node: Loop, limbs: Limbs, clear: Shape, aim: Shape) -> Shape {
   var best = clear, too_small = aim.radius
   while best.radius > too_small * precision {
     radius = (too_small * best.radius).sqrt()
-    packing = pack(ring, limbs, radius, aim.headings)
+    packing = pack(node, limbs, radius, aim.headings)
     if packing.is_clear { best = packing.form } else { too_small = radius }
   }
 
   best
 }
 
-fn branch_limbs(loops: [Loop], shapes: [Shape], ring: Loop) -> List<Limb> {
+fn branch_limbs(loops: [Loop], shapes: [Shape], node: Loop) -> List<Limb> {
   level = Frame { origin: Vec2.zero(), axis: vec2(1.0, 0.0) }
-  ring.branches.map(branch => layout.trace(loops, shapes, branch, level).map(point => point.at))
+  node.branches.map(branch => layout.trace(loops, shapes, branch, level).map(point => point.at))
 }
 
 // The loop's own stem, with a line across its far end that no branch can reach around.
-fn wall(ring: Loop, branches: [Limb], radius: F64) -> Limb {
-  if ring.kind() is :exterior { return [] }
+fn wall(node: Loop, branches: [Limb], radius: F64) -> Limb {
+  if node.kind() is :exterior { return [] }
 
   reach = branches.flat_map(limb => limb.map(point => point.length_squared())).max() else 0.0
   steps = (reach.sqrt() + radius).ceil().to_int() else panic("a branch is finite")
-  length = layout.stem_length(ring)
+  length = layout.stem_length(node)
   var side = Limb()
-  for x in 0..max(ring.rungs - 1, 1) { side.push(vec2(F64(x), rung_length / 2.0)) }
+  for x in 0..max(node.rungs - 1, 1) { side.push(vec2(F64(x), rung_length / 2.0)) }
   for y in 0..=steps { side.push(vec2(length, rung_length / 2.0 + F64(y))) }
 
   side.reversed().map(point => vec2(point.x, -point.y)) + side

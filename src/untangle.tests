@@ -5,16 +5,16 @@ import ./samples { forks }
 // Walks each loop's letters in strand order, and checks that they go around its center just once,
 // clockwise. It looks only at where the letters ended up.
 fn keeps_order(picture: Drawing) -> Bool {
-  for index, ring in picture.loops {
-    var rim = List<Size>(), at = ring.from
-    if ring.rungs > 0 { rim.push(ring.from - 1) }
-    while at < ring.to {
+  for index, node in picture.loops {
+    var rim = List<Size>(), at = node.from
+    if node.rungs > 0 { rim.push(node.from - 1) }
+    while at < node.to {
       rim.push(at)
       is_stem = picture.rungs.any(pair => pair.left == at)
       at = if is_stem { picture.strand.partners[at] else panic("it's paired") } else { at + 1 }
     }
 
-    if ring.rungs > 0 { rim.push(ring.to) }
+    if node.rungs > 0 { rim.push(node.to) }
     angles = rim.map(letter => {
       outward = picture.layout.letters[letter] - picture.layout.circles[index].center
       outward.y.atan2(outward.x)
@@ -60,7 +60,7 @@ test "branches keep their order, even where they don't fit" (seed: u64, size: u8
   limit = 1 + Int(growth) % 4
   sample = samples.branched(2 * Int(size), seed)
   plain = drawing.draw(sample)
-  natural = plain.loops.map(ring => shape.natural(ring))
+  natural = plain.loops.map(node => shape.natural(node))
   shapes = untangle(plain.loops, natural, limit)
   expect keeps_order(Drawing { ..plain, layout: layout.place(plain.loops, shapes) })
   for index, form in shapes {
@@ -87,7 +87,7 @@ test "the check of order notices two branches that have changed places" {
 
 test "settling never enlarges a loop, and shrinks the one that holds two crowded halves" {
   loops = drawing.draw(samples.from_brackets(forks(5))).loops
-  natural = loops.map(ring => shape.natural(ring))
+  natural = loops.map(node => shape.natural(node))
   spread_out = spread(loops, natural, 20)
   settled = untangle(loops, natural, 20)
   for index, form in settled { expect form.radius <= spread_out[index].radius }
@@ -97,7 +97,7 @@ test "settling never enlarges a loop, and shrinks the one that holds two crowded
 
 test "a bulge that was straightened bends again if it has room" {
   loops = drawing.draw(samples.from_brackets("(((....(((....))))))")).loops
-  natural = loops.map(ring => shape.natural(ring))
+  natural = loops.map(node => shape.natural(node))
   expect spread(loops, natural, 20)[1].headings[0].is_near(pi, 1e-6)
   expect untangle(loops, natural, 20)[1].is_near(natural[1])
 }

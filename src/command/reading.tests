@@ -180,10 +180,10 @@ test "a break is reported ahead of a --pick that's too high" with scenarios {
   })
 }
 
-test "a ring isn't a break, and nor is a field that isn't a number" with scenarios {
+test "neither a circular strand nor a field that isn't a number is a break" with scenarios {
   with_tool(() => {
-    ring = "4 ring\n1 G 4 2 4 0\n2 A - - 0 0\n3 A 2 4 0 0\n4 C 3 1 1 0\n"
-    expect run_command("--to ct", input: ring)
+    circular = "4 ring\n1 G 4 2 4 0\n2 A - - 0 0\n3 A 2 4 0 0\n4 C 3 1 1 0\n"
+    expect run_command("--to ct", input: circular)
       == CommandResult { stdout: "4 ring\n1 G 0 2 4 1\n2 A 1 3 0 2\n3 A 2 4 0 3\n4 C 3 0 1 4\n" }
   })
 }
@@ -205,9 +205,9 @@ table Link    | next: Str | previous: Str {
   cut         | "0"       | "0"
 }
 
-fn ct_with(links: [Link], is_ring: Bool) -> Text {
+fn ct_with(links: [Link], is_circular: Bool) -> Text {
   size = links.size + 1
-  end = if is_ring { "1" } else { "0" }
+  end = if is_circular { "1" } else { "0" }
   rows = List.filled_by(size, at => {
     "{at + 1} A {links.get(at - 1)?.previous else end} {links.get(at)?.next else end} 0 0\n"
   })
@@ -222,14 +222,14 @@ test "a CT file is used only if each of its structures is one unbroken strand" (
   start: Start,
 ) with scenarios {
   var text = ct_with([:joined], false), expected: CommandResult? = none
-  for (links, is_ring) in structures {
+  for (links, is_circular) in structures {
     if expected is none
         and links.find_where(link => link is not :joined | :unnumbered) is some(at) {
       line_before = text.lines().size + 2 + at
       expected = break_refusal(line_before + if links[at] is :no_previous { 1 } else { 0 }, at + 1)
     }
 
-    text += ct_with(links, is_ring)
+    text += ct_with(links, is_circular)
   }
 
   with_tool(() => {

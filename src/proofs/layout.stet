@@ -24,9 +24,9 @@ spec fn is_under(loops: [Loop], above: Visit, index: Int) -> Bool {
 // The first letter that hasn't been traced yet.
 spec fn next_letter(loops: [Loop], root: Int, path: [Visit]) -> Int {
   index = path.last()?.index else root
-  ring = loops.get(index) else return 0
-  visit = path.last() else return ring.to + ring.rungs
-  if visit.gap == 0 { ring.from - ring.rungs } else { structure.gap_start(loops, ring, visit.gap) }
+  node = loops.get(index) else return 0
+  visit = path.last() else return node.to + node.rungs
+  if visit.gap == 0 { node.from - node.rungs } else { structure.gap_start(loops, node, visit.gap) }
 }
 
 proof fn stops_in_order(points: [Point], from: Int, to: Int) {

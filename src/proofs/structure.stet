@@ -19,11 +19,11 @@ spec fn is_closed(closes_at: [Size?], from: Int, to: Int) -> Bool {
   }
 }
 
-spec fn branches_fit(loops: [Loop], ring: Loop) -> Bool {
-  ring.gaps.size >= ring.branches.size and every gap, branch in ring.branches {
+spec fn branches_fit(loops: [Loop], node: Loop) -> Bool {
+  node.gaps.size >= node.branches.size and every gap, branch in node.branches {
     branch < loops.size
       and loops[branch].rungs > 0
-      and gap_start(loops, ring, gap) + ring.gaps[gap] == loops[branch].from - loops[branch].rungs
+      and gap_start(loops, node, gap) + node.gaps[gap] == loops[branch].from - loops[branch].rungs
   }
 }
 
@@ -33,14 +33,14 @@ spec fn is_started(closes_at: [Size?], loops: [Loop]) -> Bool {
     and loops[0].from == 0
     and loops[0].to == closes_at.size
     and loops[0].rungs == 0
-    and every index, ring in loops {
-      ring.rungs <= ring.from <= ring.to <= closes_at.size
-        and is_closed(closes_at, ring.from, ring.to)
-        and (index == 0 or (ring.from < closes_at.size and closes_at[ring.from] != ring.to - 1))
-        and (every left in ring.from - ring.rungs..ring.from {
-          closes_at[left] == ring.from + ring.to - 1 - left
+    and every index, node in loops {
+      node.rungs <= node.from <= node.to <= closes_at.size
+        and is_closed(closes_at, node.from, node.to)
+        and (index == 0 or (node.from < closes_at.size and closes_at[node.from] != node.to - 1))
+        and (every left in node.from - node.rungs..node.from {
+          closes_at[left] == node.from + node.to - 1 - left
         })
-        and every branch in ring.branches { index < branch }
+        and every branch in node.branches { index < branch }
     }
 }
 
