@@ -37,15 +37,15 @@ pub fn check(picture: Picture, stderr: Str, sample: Strand, start: Start) {
 
   expect keeps_branch_order(picture, rungs)
   check_overlaps(picture, stderr, touching.contacts(picture, stops, rungs, rounding), start)
-  if picture.halos.is_empty() { check_arcs_show(picture, picture.numbers) }
+  if picture.halos.is_empty() { check_arcs_show(picture, picture.labels) }
   check_frame(picture)
-  check_numbers(picture, start)
+  check_labels(picture, start)
   check_labels_cover_nothing(picture)
   check_named_pairs(picture, sample.pairs().filter(pair => not rungs.has(pair)), start)
 }
 
 // Enough of each arc lies outside the letters and `labels`, all taken together.
-pub fn check_arcs_show(picture: Picture, labels: [viewer.Number]) {
+pub fn check_arcs_show(picture: Picture, labels: [viewer.Label]) {
   for arc in picture.arcs {
     expect showing.pixels_of(arc, picture, labels) > 12.0 - showing.tolerance
   }
@@ -53,14 +53,14 @@ pub fn check_arcs_show(picture: Picture, labels: [viewer.Number]) {
 
 // No label covers a letter or another label. A number's white edge may graze a letter's outline.
 pub fn check_labels_cover_nothing(picture: Picture) {
-  for index, label in picture.numbers {
-    is_mark = label.text.ends_with("′")
+  for index, label in picture.labels {
+    is_end = label.text.ends_with("′")
     covered = picture.letters.filter(letter => {
-      label.distance_to(letter.at) < (if is_mark { letter.radius } else { 0.4 * step }) - rounding
+      label.distance_to(letter.at) < (if is_end { letter.radius } else { 0.4 * step }) - rounding
     })
 
     expect covered == []
-    for other in picture.numbers[..index] {
+    for other in picture.labels[..index] {
       apart = (label.center - other.center).abs() - label.half_size - other.half_size
       expect max(apart.x, apart.y) > -rounding
     }
@@ -68,25 +68,25 @@ pub fn check_labels_cover_nothing(picture: Picture) {
 }
 
 // Each tick leaves the letter that its label names, no label is repeated, and the numbers rise.
-pub fn check_numbers(picture: Picture, start: Start) {
+pub fn check_labels(picture: Picture, start: Start) {
   last = start + picture.letters.size - 1
-  texts = picture.numbers.map(number => number.text)
+  texts = picture.labels.map(label => label.text)
   expect texts[..2] == ["5′", "3′"] and Set.of(texts).size == texts.size
   expect texts[2..].filter_map(text => text.to_int()).is_sorted()
 
-  for number in picture.numbers {
-    position = match number.text {
+  for label in picture.labels {
+    position = match label.text {
       "5′" => start
       "3′" => last
-      else => number.text.to_int() else panic("{number.text} isn't a number")
+      else => label.text.to_int() else panic("{label.text} isn't a number")
     }
 
     letter = picture.letters[position - start]
-    expect letter.radius - 1.5 < (number.tick.from - letter.at).length() < letter.radius
+    expect letter.radius - 1.5 < (label.tick.from - letter.at).length() < letter.radius
 
     // The tick ends at the text's edge, which is more than a step from the middle of a long number.
-    digits = F64(number.text.char_count())
-    expect (number.center - number.tick.to).length() < max(step, 3.5 * digits)
+    digits = F64(label.text.char_count())
+    expect (label.center - label.tick.to).length() < max(step, 3.5 * digits)
     expect any due in max(position - 3, start)..=min(position + 3, last) {
       due == start or due == last or due % 10 == 0
     }
@@ -124,7 +124,7 @@ pub fn check_frame(picture: Picture) {
   }
 
   // A long number is wider, but no taller. Its type is 11 pixels high.
-  for viewer.Number { text, center, .. } in picture.numbers {
+  for viewer.Label { text, center, .. } in picture.labels {
     half_width = max(5.5, 3.1 * F64(text.char_count()))
     expect corner.x < center.x - half_width and center.x + half_width < far_corner.x
     expect corner.y < center.y - 11.0 and center.y + 11.0 < bottom

@@ -1,12 +1,12 @@
 import ./samples
 
-fn marked_letters(found: [Overlap]) -> Int {
-  var marked = Set<Size>()
+fn distinct_letters(found: [Overlap]) -> Int {
+  var letters = Set<Size>()
   for run in found.flat_map(overlap => overlap.runs) {
-    for letter in run.first..=run.last { _ = marked.add(letter) }
+    for letter in run.first..=run.last { _ = letters.add(letter) }
   }
 
-  marked.size
+  letters.size
 }
 
 // The attempt that `draw` either keeps or drops.
@@ -21,7 +21,7 @@ test "untangling is kept if it leaves fewer letters in overlaps, and is dropped 
   for seed in 0..300 {
     (sample, growth) = (samples.thorny(100, u64(seed)), 1 + seed % 3)
     (plain, tried, drawn) = (draw(sample), untangled(sample, growth), draw(sample, growth))
-    gain = marked_letters(plain.overlaps) - marked_letters(tried.overlaps)
+    gain = distinct_letters(plain.overlaps) - distinct_letters(tried.overlaps)
     expect drawn.layout == if gain > 0 { tried.layout } else { plain.layout }
     expect drawn.overlaps == if gain > 0 { tried.overlaps } else { plain.overlaps }
     if tried.layout != plain.layout { _ = outcomes.add(gain.sign()) }

@@ -142,7 +142,7 @@ test "every arc shows in a picture with no overlap, however the strand is number
   first = 10.pow(digits % 9)
   for start in first..first + 10 {
     picture = viewer.view(svg.render(drawing.draw(sample, 100, start)))
-    if picture.halos.is_empty() { audit.check_arcs_show(picture, picture.numbers) }
+    if picture.halos.is_empty() { audit.check_arcs_show(picture, picture.labels) }
   }
 }
 
@@ -169,22 +169,22 @@ test "labels give way to the arcs that they would hide, and to no others" (
   split = Split { nested: picture.rungs, interlocked: [] }
   picture.labels = place(picture.layout, split, Watch.new(picture.layout, picture.arcs), start)
   after = viewer.view(svg.render(picture))
-  audit.check_arcs_show(after, after.numbers)
+  audit.check_arcs_show(after, after.labels)
 
   // The first label that has moved came within about two pixels of hiding an arc.
   heedful = picture.labels.all()
   moved = List.filled_by(heedless.size, at => at).first_where(at => heedful.get(at) != heedless[at])
     else return
-  padded = before.numbers[..moved + 1].map(number => viewer.Number {
-    ..number,
-    half_size: number.half_size + vec2(2.2, 0.6),
+  padded = before.labels[..moved + 1].map(label => viewer.Label {
+    ..label,
+    half_size: label.half_size + vec2(2.2, 0.6),
   })
 
   expect before.arcs.any(arc => showing.pixels_of(arc, before, padded) < 12.0 + showing.tolerance)
 }
 
 // The backbone is wound around the first letter, and an arc runs past where 5′ would go.
-test "an end's mark that has no room goes farther out, and doesn't hide an arc" {
+test "an end's label that has no room goes farther out, and doesn't hide an arc" {
   bends = [vec2(1.0, 0.0)] + coil_around(0.0, 0.0)
   placed = layout_of([(0.0, 0.0), (-1.0, -0.8), (-1.0, 0.8)], [bends])
   arc = Arc {
@@ -196,11 +196,11 @@ test "an end's mark that has no room goes farther out, and doesn't hide an arc" 
 
   expect distance_to_box(place(placed, no_pairs, none, 1).five_prime, arc.control) == 0.0
 
-  mark = place(placed, no_pairs, Watch.new(placed, [arc]), 1).five_prime
-  expect [-0.4, -0.2, 0.0, 0.2, 0.4].all(y => distance_to_box(mark, vec2(-1.0, y)) > 0.0)
+  label = place(placed, no_pairs, Watch.new(placed, [arc]), 1).five_prime
+  expect [-0.4, -0.2, 0.0, 0.2, 0.4].all(y => distance_to_box(label, vec2(-1.0, y)) > 0.0)
 }
 
-test "in any tangle, both ends are marked inside the frame, and no label covers a letter" (
+test "in any tangle, both ends are labeled inside the frame, and no label covers a letter" (
   family: samples.Family,
   size: u8,
   seed: u64,
@@ -208,13 +208,13 @@ test "in any tangle, both ends are marked inside the frame, and no label covers 
 ) {
   sample = samples.of_family(family, size, seed)
   picture = viewer.view(svg.render(drawing.draw(sample, each(none, 1), start)))
-  audit.check_numbers(picture, start)
+  audit.check_labels(picture, start)
   audit.check_frame(picture)
   audit.check_labels_cover_nothing(picture)
 }
 
 // Both ends are in the middle of the heap, and may be in just the same place.
-test "marks get out of a heap of letters, and cover neither those nor each other" (
+test "the ends' labels get out of a heap of letters, and cover neither those nor each other" (
   size: u8,
   apart: u8,
   seed: u64,
@@ -225,10 +225,10 @@ test "marks get out of a heap of letters, and cover neither those nor each other
   placed = layout_of([(0.0, 0.0)] + heap + [(F64(apart % 8) / 10.0, 0.0)])
   letters = placed.letters
   Labels { five_prime, three_prime, .. } = place(placed, no_pairs, none, 1)
-  for (mark, end) in [(five_prime, letters[0]), (three_prime, letters[letters.size - 1])] {
-    expect letters.all(at => distance_to_box(mark, at) >= letter_radius)
-    expect (mark.tick.from - end).length().is_near(letter_radius, 1e-6)
-    expect distance_to_box(mark, mark.tick.to) < 1e-6
+  for (label, end) in [(five_prime, letters[0]), (three_prime, letters[letters.size - 1])] {
+    expect letters.all(at => distance_to_box(label, at) >= letter_radius)
+    expect (label.tick.from - end).length().is_near(letter_radius, 1e-6)
+    expect distance_to_box(label, label.tick.to) < 1e-6
   }
 
   gap = (five_prime.patch.center - three_prime.patch.center).abs()
@@ -237,8 +237,8 @@ test "marks get out of a heap of letters, and cover neither those nor each other
   expect max(gap.x, gap.y) >= 0.0
 }
 
-// Only the backbone is in the way, and the ends are too close for both marks to be beside them.
-test "a mark that has no room stays beside its end, unless it would cover the other mark" {
+// Only the backbone is in the way, and the ends are too close for both labels to be beside them.
+test "an end's label that has no room stays beside it, unless it would cover the other end's" {
   bends = [vec2(0.6, 0.0)] + coil_around(0.0, 0.0) + [vec2(0.6, 0.1)]
   placed = layout_of([(0.0, 0.0), (0.0, 0.1)], [bends])
   Labels { five_prime, three_prime, .. } = place(placed, no_pairs, none, 1)

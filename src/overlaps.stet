@@ -12,23 +12,23 @@ pub data Run { first: Size, last: Size }
 pub data Overlap { runs: List<Run> }
 
 // Some ink: all that's within `radius` of a segment. It belongs to one letter, or joins two.
-data Mark { from: Vec, to: Vec, radius: F64, one: Size, other: Size }
+data Stroke { from: Vec, to: Vec, radius: F64, one: Size, other: Size }
 
 pub fn find(placed: Layout, nested: [Pair], interlocked: [Pair] = []) -> List<Overlap> {
-  marks = marks_of(placed, nested, interlocked)
-  widest = marks.map(mark => (mark.to - mark.from).length() + 2.0 * mark.radius).max()
+  strokes = strokes_of(placed, nested, interlocked)
+  widest = strokes.map(stroke => (stroke.to - stroke.from).length() + 2.0 * stroke.radius).max()
   var nearby = Grid.new(widest else return [])
-  for index, mark in marks { nearby.add(mark.middle(), index) }
+  for index, stroke in strokes { nearby.add(stroke.middle(), index) }
 
-  // One collision is enough to report a mark, which keeps a dense tangle from taking quadratic
+  // One collision is enough to report a stroke, which keeps a dense tangle from taking quadratic
   // time.
   var is_hit = List.filled(placed.letters.size, false), groups = UnionFind.new()
-  for mark in marks {
-    hit = nearby.find_near(mark.middle(), index => mark.collides(marks[index])) else continue
-    is_hit[mark.one] = true
-    is_hit[mark.other] = true
-    _ = groups.union(mark.one, mark.other)
-    _ = groups.union(mark.one, marks[hit].one)
+  for stroke in strokes {
+    hit = nearby.find_near(stroke.middle(), index => stroke.collides(strokes[index])) else continue
+    is_hit[stroke.one] = true
+    is_hit[stroke.other] = true
+    _ = groups.union(stroke.one, stroke.other)
+    _ = groups.union(stroke.one, strokes[hit].one)
   }
 
   runs = runs_of(is_hit)
@@ -69,49 +69,49 @@ fn runs_of(is_hit: [Bool]) -> List<Run> {
   runs
 }
 
-fn marks_of(placed: Layout, nested: [Pair], interlocked: [Pair] = []) -> List<Mark> {
-  var marks = List<Mark>()
+fn strokes_of(placed: Layout, nested: [Pair], interlocked: [Pair] = []) -> List<Stroke> {
+  var strokes = List<Stroke>()
   for letter, Circle { center, radius } in ink.letter_discs(placed, interlocked) {
-    marks.push(Mark { from: center, to: center, radius, one: letter, other: letter })
+    strokes.push(Stroke { from: center, to: center, radius, one: letter, other: letter })
   }
 
   for next in 1..placed.backbone.size {
     Point { at, letter, .. } = placed.backbone[next - 1]
     to = placed.backbone[next].at
-    marks.push(Mark { from: at, to, radius: backbone_radius, one: letter, other: letter + 1 })
+    strokes.push(Stroke { from: at, to, radius: backbone_radius, one: letter, other: letter + 1 })
   }
 
   for pair in nested {
     (from, to) = (placed.letters[pair.left], placed.letters[pair.right])
-    marks.push(Mark { from, to, radius: rung_radius, one: pair.left, other: pair.right })
+    strokes.push(Stroke { from, to, radius: rung_radius, one: pair.left, other: pair.right })
   }
 
-  marks
+  strokes
 }
 
-fn Mark.middle(self) -> Vec { @from.mix(@to, 0.5) }
+fn Stroke.middle(self) -> Vec { @from.mix(@to, 0.5) }
 
-// Marks that share a letter are meant to touch.
-fn Mark.collides(self, mark: Mark) -> Bool {
-  if @one == mark.one or @one == mark.other or @other == mark.one or @other == mark.other {
+// Strokes that share a letter are meant to touch.
+fn Stroke.collides(self, stroke: Stroke) -> Bool {
+  if @one == stroke.one or @one == stroke.other or @other == stroke.one or @other == stroke.other {
     return false
   }
 
-  limit = @radius + mark.radius
-  (@separates(mark) and mark.separates(self))
-    or @distance_to(mark.from) < limit
-    or @distance_to(mark.to) < limit
-    or mark.distance_to(@from) < limit
-    or mark.distance_to(@to) < limit
+  limit = @radius + stroke.radius
+  (@separates(stroke) and stroke.separates(self))
+    or @distance_to(stroke.from) < limit
+    or @distance_to(stroke.to) < limit
+    or stroke.distance_to(@from) < limit
+    or stroke.distance_to(@to) < limit
 }
 
-// Whether the other mark's ends are on opposite sides of this one's line.
-fn Mark.separates(self, mark: Mark) -> Bool {
+// Whether the other stroke's ends are on opposite sides of this one's line.
+fn Stroke.separates(self, stroke: Stroke) -> Bool {
   along = @to - @from
-  along.cross(mark.from - @from) * along.cross(mark.to - @from) < -1e-12
+  along.cross(stroke.from - @from) * along.cross(stroke.to - @from) < -1e-12
 }
 
-fn Mark.distance_to(self, at: Vec) -> F64 {
+fn Stroke.distance_to(self, at: Vec) -> F64 {
   along = @to - @from
   if along.length_squared() == 0.0 { return (at - @from).length() }
 

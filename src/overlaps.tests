@@ -41,15 +41,15 @@ test "overlaps in different places are reported apart" {
   expect overlaps_along(places) == ["1-2", "4-5"]
 }
 
-test "the grid finds all that comparing every two marks does" (seed: u64, size: u8) {
+test "the grid finds all that comparing every two strokes does" (seed: u64, size: u8) {
   sample = samples.branched(size, seed)
   nested = nesting.split(sample).nested
   loops = structure.find_loops(sample.size(), nested)
   placed = layout.place(loops, loops.map(node => shape.natural(node)))
-  marks = marks_of(placed, nested)
+  strokes = strokes_of(placed, nested)
   var expected = Set<Size>(), found = Set<Size>()
-  for mark in marks {
-    if marks.any(other => mark.collides(other)) { expected.extend([mark.one, mark.other]) }
+  for stroke in strokes {
+    if strokes.any(other => stroke.collides(other)) { expected.extend([stroke.one, stroke.other]) }
   }
 
   for overlap in find(placed, nested) {

@@ -1,6 +1,6 @@
 // Measures how much of an arc can be seen in a finished picture. It shares no code with the
 // program.
-import ./viewer { Curve, Number, Picture }
+import ./viewer { Curve, Label, Picture }
 
 // What's measured may be off by this many pixels.
 pub const tolerance = 0.05
@@ -11,7 +11,7 @@ const specks_per_piece = 800
 
 // Returns the pixels of the arc that lie outside every letter and its ring, and outside `labels`.
 // To save time, it stops counting soon after 20.
-pub fn pixels_of(arc: Curve, picture: Picture, labels: [Number] = []) -> F64 {
+pub fn pixels_of(arc: Curve, picture: Picture, labels: [Label] = []) -> F64 {
   longest_leg = max((arc.control - arc.from).length(), (arc.to - arc.control).length())
   pieces = (2.0 * longest_leg / piece_length).ceil().to_int() else panic("an arc is finite")
   var shown = 0.0, previous = arc.from

@@ -35,7 +35,7 @@ pub fn render(picture: Drawing, title: Str? = none) -> Text {
     + rungs(picture)
     + picture.arcs.map(arc => arc_path(arc))
     + letters(picture)
-    + picture.labels.all().flat_map(label => label_marks(label))
+    + picture.labels.all().flat_map(label => label_elements(label))
   document: Html = """
     <svg xmlns="http://www.w3.org/2000/svg" width="{width}" height="{height}" viewBox="{left} {low.y} {width} {height}">
     {style}<rect x="{left}" y="{low.y}" width="{width}" height="{height}" fill="white"/>
@@ -106,16 +106,16 @@ fn key(topic: Topic, y: F64) -> Html {
   }
 }
 
-// Marks each letter that's part of an overlap.
+// Puts a red disc behind each letter that's part of an overlap.
 fn halos(picture: Drawing) -> List<Html> {
-  var marks = List<Html>()
+  var elements = List<Html>()
   for run in picture.overlaps.flat_map(overlap => overlap.runs) {
     for at in picture.layout.letters[run.first..run.last + 1] {
-      marks.push(disc("overlap", at, 0.7))
+      elements.push(disc("overlap", at, 0.7))
     }
   }
 
-  marks
+  elements
 }
 
 fn disc(class: Str, center: Vec, radius: F64) -> Html {
@@ -161,7 +161,7 @@ fn arc_path(arc: Arc) -> Html {
     """
 }
 
-fn label_marks(label: Label) -> List<Html> {
+fn label_elements(label: Label) -> List<Html> {
   text: Html = """
     <text class="number" x="{pixels(label.patch.center.x)}" y="{pixels(label.patch.center.y)}" dy="4">{label.text}</text>
 
@@ -172,17 +172,17 @@ fn label_marks(label: Label) -> List<Html> {
 // An arc may pass under other letters, so the two that it joins get a ring of its color.
 fn letters(picture: Drawing) -> List<Html> {
   arc_ends = Set.of(picture.arcs.flat_map(arc => [arc.pair.left, arc.pair.right]))
-  var marks = List<Html>()
+  var elements = List<Html>()
   for position, at in picture.layout.letters {
     name = picture.strand.letters[position..position + 1]
     ring = if arc_ends.has(position) { " interlocked" } else { "" }
-    marks.push("""
+    elements.push("""
       <g class="letter {name.upper_ascii()}{ring}" transform="translate({coordinates(at)})"><title>{tooltip(picture.strand, position, picture.start)}</title><circle r="{pixels(letter_radius)}"/><text y="4.6">{name}</text></g>
 
       """)
   }
 
-  marks
+  elements
 }
 
 fn tooltip(strand: Strand, position: Size, start: Start) -> Text {

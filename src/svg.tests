@@ -76,7 +76,7 @@ test "the caption names the interlocked pairs" {
 
 test "the strand is numbered" {
   picture = view(render(drawing.draw(samples.from_brackets("((((....))))"))))
-  expect picture.numbers.map(label => label.text) == ["5′", "3′", "1", "10", "12"]
+  expect picture.labels.map(label => label.text) == ["5′", "3′", "1", "10", "12"]
 }
 
 test "two letters in just the same place are reported, and untangling parts them" {

@@ -11,9 +11,9 @@ pub data Line { from: Spot, to: Spot }
 pub data Disc { center: Spot, radius: F64 }
 pub data Curve { from: Spot, control: Spot, to: Spot }
 
-// A number or an end mark. The tick begins at the edge of the letter that's meant. The text and its
-// white edge fill a box of `half_size` around the center.
-pub data Number { text: Text, center: Spot, half_size: Spot, tick: Line }
+// A number or an end label. The tick begins at the edge of the letter that's meant. The text and
+// its white edge fill a box of `half_size` around the center.
+pub data Label { text: Text, center: Spot, half_size: Spot, tick: Line }
 
 // A row of the caption or the title, which begins at the left end of its baseline.
 pub data Row { text: Text, start: Spot, font_size: F64 }
@@ -25,8 +25,8 @@ pub data Picture {
   rungs: List<Line>,
   arcs: List<Curve>,
   loops: List<Disc>,  // These are the tints.
-  halos: List<Disc>,  // These mark overlaps.
-  numbers: List<Number>,
+  halos: List<Disc>,  // These show overlaps.
+  labels: List<Label>,
   title: List<Row>,
   caption: List<Row>,
   backbone_width: F64,
@@ -56,9 +56,9 @@ pub fn view(text: Str) -> Picture {
     arcs: elements(text, "arc").map(element => curve(element)),
     loops: ["hairpin", "bulge", "interior", "branching"].flat_map(kind => discs(text, kind)),
     halos: discs(text, "overlap"),
-    numbers: List.filled_by(labels.size, index => {
+    labels: List.filled_by(labels.size, index => {
       written = between(labels[index], ">", "<")
-      Number {
+      Label {
         text: written,
         center: spot_in(labels[index], "x", "y"),
         half_size: ems_of(written) * (type_size / 2.0) + vec2(white_edge, white_edge),
@@ -84,7 +84,7 @@ fn ems_of(label: Str) -> Spot {
 }
 
 // This is 0 under the text or its white edge.
-pub fn Number.distance_to(self, at: Spot) -> F64 {
+pub fn Label.distance_to(self, at: Spot) -> F64 {
   ((at - @center).abs() - @half_size).max(vec2(0.0, 0.0)).length()
 }
 
@@ -127,8 +127,8 @@ fn rows(text: Str, class: Str) -> List<Row> {
 
 fn unescaped(text: Str) -> Text {
   var plain: Text = text
-  for (name, mark) in [("lt", "<"), ("gt", ">"), ("quot", "\""), ("#39", "'"), ("amp", "&")] {
-    plain = plain.replace("&{name};", mark)
+  for (name, character) in [("lt", "<"), ("gt", ">"), ("quot", "\""), ("#39", "'"), ("amp", "&")] {
+    plain = plain.replace("&{name};", character)
   }
 
   plain

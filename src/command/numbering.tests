@@ -20,7 +20,7 @@ const piece = ">A piece\nGGGAAGGACCCAACCAAGCGAAAGC\n(((..[[.)))..]]..((....))\n"
 test "the picture of a piece is numbered from --start, and its counts don't change" with scenarios {
   with_tool(() => {
     picture = viewer.view(printed_by("--start 1397", piece))
-    expect picture.numbers.map(number => number.text)
+    expect picture.labels.map(label => label.text)
       == ["5′", "3′", "1397", "1400", "1410", "1420", "1421"]
     expect picture.letters[0].tooltip == "G1397 pairs with C1407"
     expect picture.letters[3].tooltip == "A1400"

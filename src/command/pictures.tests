@@ -76,7 +76,7 @@ fn audit_renumbering(sample: Strand, untangling: Untangling, start: Start) {
     audit.check(renumbered, printed.stderr, sample, start)
 
     plain = viewer.view(printed_by(untangling.arguments, rows))
-    expect renumbered.letters.map(mark => mark.at) == plain.letters.map(mark => mark.at)
+    expect renumbered.letters.map(letter => letter.at) == plain.letters.map(letter => letter.at)
     expect renumbered.rungs == plain.rungs and renumbered.arcs == plain.arcs
   })
 }
@@ -167,7 +167,7 @@ test "a number isn't written across the only part of an arc that shows" with sce
     ends = (picture.letters[8].at, picture.letters[11].at)
     arc = picture.arcs.first_where(arc => (arc.from, arc.to) == ends)
       else panic("1399-1402 has no arc")
-    expect showing.pixels_of(arc, picture, picture.numbers) >= 12.0
+    expect showing.pixels_of(arc, picture, picture.labels) >= 12.0
   })
 }
 
@@ -180,7 +180,7 @@ const crowded_end = """
 test "the last letter's number doesn't move back past the one before it" with scenarios {
   with_tool(() => {
     expect run_command("-o s.svg", input: crowded_end) == CommandResult {}
-    expect saved_picture("s.svg").numbers.map(number => number.text)
+    expect saved_picture("s.svg").labels.map(label => label.text)
       == ["5′", "3′", "1", "10", "20", "30", "40", "50", "60"]
   })
 }
@@ -195,8 +195,8 @@ test "in a tangle, 3′ isn't written on a letter" with scenarios {
     expect run_command("--no-untangle -o s.svg", input: tangled_end)
       == CommandResult { stderr: "rnadraw: overlap remains at 33-36, 40-42\n" }
     picture = saved_picture("s.svg")
-    (mark, letter) = (picture.numbers[1], picture.letters[32])
-    expect mark.text == "3′"
-    expect mark.distance_to(letter.at) > letter.radius
+    (label, letter) = (picture.labels[1], picture.letters[32])
+    expect label.text == "3′"
+    expect label.distance_to(letter.at) > letter.radius
   })
 }

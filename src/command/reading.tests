@@ -28,7 +28,9 @@ fn stray_letter(line: Int, letter: Str) -> CommandResult {
   refusal("line {line}: \"{letter}\" isn't one of A, C, G, U, T or N. {advice}")
 }
 
-fn saved_letters(path: Str) -> Text { saved_picture(path).letters.map(mark => mark.name).join("") }
+fn saved_letters(path: Str) -> Text {
+  saved_picture(path).letters.map(shown => shown.name).join("")
+}
 
 test "a name or a heading isn't drawn as part of the strand" with scenarios {
   with_tool(() => {
@@ -62,7 +64,7 @@ test "each of A to Z is drawn or else refused, in either case" with scenarios {
       for letter in ["{capital}", "{capital.lower_ascii()}"] {
         text = "> Any title\nGGG # any comment\nA{letter}A CCC\n1-9\n"
         asked = run_command("--any-letters", input: text)
-        expect viewer.view(asked.stdout).letters.map(mark => mark.name).join("")
+        expect viewer.view(asked.stdout).letters.map(shown => shown.name).join("")
           == "GGGA{letter}ACCC"
 
         is_base = capital is 'A' | 'C' | 'G' | 'U' | 'T' | 'N'
