@@ -141,7 +141,7 @@ test "the line after the letters may be their marks" {
   expect pairs_in("GGGA\nAACCC\n{marks}\n") == [(1, 9), (2, 8)]
 }
 
-test "a line of marks that are all letters is more of the strand, as it always was" {
+test "a line of marks that are all letters is more of the strand" {
   expect parse_one("GGCC\nAAaa\n").strand.letters == "GGCCAAaa"
 }
 

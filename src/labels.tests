@@ -105,7 +105,7 @@ test "the first, the last and each multiple of ten are numbered, from any start"
   expect numbers_along_line(last - start + 1, [], start) == due
 }
 
-test "a number with no room moves or is left out in the new numbering too" {
+test "a number with no room moves or is left out alike from any start" {
   expect numbers_along_line(25, [1397, 1410], 1397) == ["1398", "1400", "1411", "1420", "1421"]
   expect numbers_along_line(25, [1407, 1408, 1409, 1410, 1411, 1412, 1413, 1421], 1397)
     == ["1397", "1400", "1420"]

@@ -58,7 +58,7 @@ test "a strand that begins like a preamble is still a strand" {
   expect reading_of("{word}\n{pairs}", any_letters: true) == "{word} 1-3"
 }
 
-test "text that has no row keeps its old message" {
+test "text that has no row, or has a > title, isn't taken for a table" {
   expect reading_of(each("1 9\n2 8", "1 9 2 8 3 7", "16S rRNA\nGAC", "2 hairpins\nGAC"))
     == "1: expected the strand's letters"
   expect reading_of("> A title\n1 G 0") == "2: expected the strand's letters"

@@ -37,7 +37,7 @@ const colliding = """
   ...(((((((.........))))))).((((((.......))))))(((((((.....)))))...))....
   """
 
-test "an overlap is reported in the new numbering" with scenarios {
+test "an overlap's positions count from --start" with scenarios {
   with_tool(() => {
     expect run_command("--start 1397 --no-untangle -o piece.svg", input: colliding)
       == CommandResult { stderr: "rnadraw: overlap remains at 1434-1437, 1449-1452\n" }
@@ -46,7 +46,7 @@ test "an overlap is reported in the new numbering" with scenarios {
   })
 }
 
-test "listed pairs are in the new numbering, with or without marks" with scenarios {
+test "listed pairs count from --start, with or without marks" with scenarios {
   with_tool(() => {
     listed = """
       >A piece
@@ -67,7 +67,7 @@ test "listed pairs are in the new numbering, with or without marks" with scenari
   })
 }
 
-test "a mistake in the listed pairs is told in the new numbering" with scenarios {
+test "the messages about listed pairs count from --start" with scenarios {
   with_tool(() => {
     expect run_command("--start 1397", input: "GGGAAGGACCCAACCAAGCGAAAGC\n1 11\n")
       == refusal("line 2: position 1 isn't between 1397 and 1421")
@@ -90,7 +90,7 @@ const hairpin_ct = """
 
   """
 
-test "rows that are read still count from 1" with scenarios {
+test "rows that are read count from 1, whatever the start" with scenarios {
   with_tool(() => {
     scenarios.write_file("fold.txt", hairpin_ct)
     expect run_command("fold.txt --start 1397 --to brackets")
@@ -98,7 +98,7 @@ test "rows that are read still count from 1" with scenarios {
   })
 }
 
-test "written rows count from 1, and CT's original number is the new one" with scenarios {
+test "written rows count from 1, and CT's original number from --start" with scenarios {
   with_tool(() => {
     listed = ">A piece\nGAC\n1397-1399\n"
     expect run_command("--start 1397 --to ct", input: listed)
